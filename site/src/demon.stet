@@ -1,0 +1,83 @@
+// The demons who keep the doors. Each has a rule to sort by, and a tape that its decisions fill.
+import ./particle { Speed }
+
+pub const tape_length = 48
+
+// The demons are named after people who puzzled over them.
+pub table Name | title: Str {
+  maxwell      | "Maxwell"
+  szilard      | "Szilárd"
+  landauer     | "Landauer"
+  bennett      | "Bennett"
+  brillouin    | "Brillouin"
+  boltzmann    | "Boltzmann"
+  loschmidt    | "Loschmidt"
+  kelvin       | "Kelvin"
+}
+
+// Which way a particle is trying to go through a door.
+pub type Way = outward | inward
+
+pub table Rule | title: Str {
+  sort         | "Fast out, slow in"
+  vent         | "Only fast out"
+  chill        | "Only slow in"
+  sieve        | "Slow either way"
+  pump         | "All out, none in"
+}
+
+pub table Rule.admits(self, speed: Speed, way: Way) -> Bool {
+  :sort or :vent  | :fast | :outward => true
+  :sort or :chill | :slow | :inward  => true
+  :sieve          | :slow | _        => true
+  :pump           | _     | :outward => true
+  _               | _     | _        => false
+}
+
+// No rule works against the room that it guards, by letting a fast particle in.
+claim every rule: Rule { not rule.admits(:fast, :inward) }
+
+// What one square of a tape remembers.
+pub data Square { speed: Speed, was_admitted: Bool }
+
+// `decisions` and `wiped` count over the demon's whole life.
+pub type Demon {
+  pub rule: Rule = :sort,
+  pub wipes_when_full: Bool = true,
+  pub readonly tape: List<Square> = [],
+  pub readonly decisions: Int = 0,
+  pub readonly wiped: Int = 0,
+}
+  claim @tape.size <= tape_length
+  // Each decision is still on the tape, or else has been wiped from it.
+  claim @decisions == @tape.size + @wiped
+
+pub fn Demon.new() -> Demon { Demon {} }
+
+pub fn Demon.is_full(self) -> Bool { @tape.size == tape_length }
+
+// Whether a particle may pass. A demon is told nothing of the gas but this one particle's speed and
+// way. With a full tape it can't decide at all, and its door swings open for everything.
+pub fn Demon.decide(edit self, speed: Speed, way: Way) -> Bool {
+  claim if old @tape.size == tape_length {
+    result and identical(self, old self)
+  } else {
+    result == @rule.admits(speed, way)
+      and @tape == old @tape + [Square { speed, was_admitted: result }]
+  }
+
+  claim @rule == old @rule and @wiped == old @wiped
+
+  if @is_full() { return true }
+  was_admitted = @rule.admits(speed, way)
+  @tape.push(Square { speed, was_admitted })
+  @decisions += 1
+  was_admitted
+}
+
+pub fn Demon.wipe(edit self) {
+  claim @tape.is_empty() and @decisions == old @decisions
+
+  @wiped += @tape.size
+  @tape.clear()
+}

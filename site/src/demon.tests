@@ -1,0 +1,29 @@
+// What a rule lets through, in the order: fast out, fast in, slow out, slow in.
+fn verdicts(rule: Rule) -> List<Bool> {
+  var demon = Demon { rule }
+  [
+    demon.decide(:fast, :outward),
+    demon.decide(:fast, :inward),
+    demon.decide(:slow, :outward),
+    demon.decide(:slow, :inward),
+  ]
+}
+
+test "each rule does what its title says" {
+  expect verdicts(:sort) == [true, false, false, true]
+  expect verdicts(:vent) == [true, false, false, false]
+  expect verdicts(:chill) == [false, false, false, true]
+  expect verdicts(:sieve) == [false, false, true, true]
+  expect verdicts(:pump) == [true, false, true, false]
+}
+
+test "a demon sorts 48 particles, and then none until its tape is wiped" {
+  var demon = Demon()
+  for _ in 0..48 { expect not demon.decide(:fast, :inward) }
+  expect demon.decide(:fast, :inward)
+  expect demon.decisions == 48
+
+  demon.wipe()
+  expect not demon.decide(:fast, :inward)
+  expect demon.tape == [Square { speed: :fast, was_admitted: false }]
+}
