@@ -23,6 +23,14 @@ pub data Particle {
 
 pub fn Particle.energy(self) -> Int { @speed.energy }
 
+pub fn Particle.moved(self, cell: Cell) -> Particle {
+  Particle { ..self, cell, is_midway: @speed == :slow, has_bounced: false }
+}
+
+pub fn Particle.bounced(self, speed: Speed) -> Particle {
+  Particle { cell: @cell, heading: @heading.reversed(), speed, is_midway: speed == :slow, has_bounced: true }
+}
+
 spec fn momentum(a: Particle, b: Particle) -> (Int, Int) {
   (
     a.speed.pace * a.heading.across + b.speed.pace * b.heading.across,

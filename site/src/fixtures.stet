@@ -1,0 +1,94 @@
+// The demons, the furnace and the ice, which are all that a particle can change by running into it.
+import ./demon { Demon, Name, Rule }
+import ./furnace { Furnace }
+import ./ice { Ice }
+import ./lattice { Cell, Heading }
+import ./particle { Particle, Speed, quantum }
+import ./plan { Plan, Tile }
+import ./temperature { Luck }
+
+// A demon keeps its tape while it has no door, so tearing a door down wipes nothing.
+pub type Fixtures { demons: List<Demon>, pub readonly furnace: Furnace, pub readonly ice: Ice }
+  where demons.size == Name.all.size
+  // Nothing is ever forgotten for free.
+  claim @demons.sum(keeper => keeper.wiped) == @furnace.spent
+
+pub fn Fixtures.new() -> Fixtures {
+  Fixtures { demons: List.filled(Name.all.size, Demon()), furnace: Furnace(), ice: Ice() }
+}
+
+pub fn Fixtures.energy(self) -> Int { @furnace.energy() + @ice.energy() }
+
+pub fn Fixtures.demon(self, name: Name) -> read Demon { @demons[Int(name)] }
+
+// Starts a particle's next hop, and returns it as it is after that.
+pub fn Fixtures.hop(edit self, floor: Plan, mover: Particle, luck: Luck) -> Particle {
+  claim @energy() + result.energy() == old @energy() + mover.energy()
+  claim result.cell == mover.cell or floor.at(result.cell).holds_gas()
+  claim result.cell == mover.cell or lattice.neighbor(mover.cell, mover.heading) == result.cell
+
+  // A particle that comes to a door gets through just if the keeper's tape is full, or its rule
+  // admits that particle. In the second case the decision takes a square, and no other hop does.
+  spec door = door_ahead(floor, mover)
+  claim if door is some(met) {
+    keeper = (old self).demon(met.keeper)
+    (result.cell != mover.cell)
+      == (keeper.is_full() or keeper.rule.admits(mover.speed, met.way_of(mover.heading)))
+  }
+
+  claim if result.cell != mover.cell and floor.at(result.cell) is :door(_) { door is not none }
+  claim every name: Name {
+    keeper = (old self).demon(name)
+    decides = door?.keeper == name and not keeper.is_full()
+    @demon(name).tape.size == keeper.tape.size + (if decides { 1 } else { 0 })
+  }
+
+  next = lattice.neighbor(mover.cell, mover.heading) else return mover.bounced(mover.speed)
+  match floor.at(next) {
+    :floor => mover.moved(next)
+    :door(met) if floor.is_passage(next, mover.heading) => {
+      is_admitted = @demons[Int(met.keeper)].decide(mover.speed, met.way_of(mover.heading))
+      if is_admitted { mover.moved(next) } else { mover.bounced(mover.speed) }
+    }
+    :plinth => mover.bounced(@ice.touch(mover.speed, luck))
+    :furnace => mover.bounced(@furnace.touch(mover.speed))
+    else => mover.bounced(mover.speed)
+  }
+}
+
+// The door that a particle is about to ask to pass. One that would hit the doorpost doesn't ask.
+spec fn door_ahead(floor: Plan, mover: Particle) -> plan.Door? {
+  next = try lattice.neighbor(mover.cell, mover.heading)
+  :door(door) = floor.at(next) else return none
+  if floor.is_passage(next, mover.heading) { door } else { none }
+}
+
+// Returns false if the furnace has too little work to pay for it.
+pub fn Fixtures.wipe(edit self, name: Name) -> Bool {
+  claim @energy() == old @energy()
+  claim result == (old @furnace.work >= (old self).demon(name).tape.size)
+  claim if result { @demon(name).tape.is_empty() }
+
+  @furnace.wipe(edit @demons[Int(name)])
+}
+
+pub fn Fixtures.instruct(edit self, name: Name, rule: Rule, wipes_when_full: Bool) {
+  claim @energy() == old @energy()
+
+  edit keeper = @demons[Int(name)]
+  keeper.rule = rule
+  keeper.wipes_when_full = wipes_when_full
+}
+
+// This and the next bring energy in from outside, and return how much.
+pub fn Fixtures.wind(edit self, work: u8) -> Int {
+  claim @energy() == old @energy() + result
+
+  @furnace.wind(work)
+}
+
+pub fn Fixtures.warm_ice(edit self) -> Int {
+  claim @energy() == old @energy() + result
+
+  if @ice.absorb() { quantum } else { 0 }
+}

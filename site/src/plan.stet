@@ -1,0 +1,65 @@
+// The floor plan: what stands on each cell of the lattice.
+import ./demon { Name, Way }
+import ./lattice { Cell, Heading, cell_count }
+
+// `outside` points out of the room that the door guards.
+pub data Door { keeper: Name, outside: Heading }
+
+pub fn Door.way_of(self, heading: Heading) -> Way {
+  leads_out = heading == @outside or heading == @outside.left() or heading == @outside.right()
+  if leads_out { :outward } else { :inward }
+}
+
+// Whatever goes out by a door would come in by it, if it turned around.
+pub proof fn ways_are_opposite(door: Door, heading: Heading) {
+  claim door.way_of(heading) != door.way_of(heading.reversed())
+}
+
+// A wall is the player's, and can be torn down. The hall's own frame, its windows, the plinth that
+// the ice stands on and the furnace are there for good.
+pub type Tile = floor | wall | door(Door) | frame | window | plinth | furnace
+
+pub fn Tile.holds_gas(self) -> Bool { self is :floor | :door(_) }
+
+pub type Plan { pub readonly tiles: List<Tile> } where tiles.size == cell_count
+
+// An empty floor inside a frame.
+pub fn Plan.new() -> Plan {
+  Plan {
+    tiles: List.filled_by(cell_count, cell => if lattice.is_on_edge(cell) {
+      Tile.frame
+    } else {
+      Tile.floor
+    }),
+  }
+}
+
+pub fn Plan.at(self, cell: Cell) -> Tile { @tiles[cell] }
+
+pub fn Plan.set(edit self, cell: Cell, tile: Tile) {
+  claim every other: Cell {
+    @at(other) == if other == cell { tile } else { (old self).at(other) }
+  }
+
+  @tiles[cell] = tile
+}
+
+// What a particle would run into next.
+pub fn Plan.ahead(self, cell: Cell, heading: Heading) -> Tile {
+  @at(lattice.neighbor(cell, heading) else return :frame)
+}
+
+// Whether a straight line through this cell has floor on both sides of it, as a way through a door
+// has to.
+pub fn Plan.is_passage(self, cell: Cell, heading: Heading) -> Bool {
+  @ahead(cell, heading) == :floor and @ahead(cell, heading.reversed()) == :floor
+}
+
+pub fn Plan.doors(self) -> List<(Cell, Door)> {
+  var doors = List<(Cell, Door)>()
+  for cell in 0..cell_count {
+    if @at(cell) is :door(door) { doors.push((cell, door)) }
+  }
+
+  doors
+}
