@@ -63,3 +63,13 @@ pub fn Plan.doors(self) -> List<(Cell, Door)> {
 
   doors
 }
+
+pub fn Plan.floor_beside(self, cell: Cell) -> Cell? {
+  claim if result is some(found) { found != cell and @at(found) == :floor }
+
+  for heading in Heading.all {
+    if lattice.neighbor(cell, heading) is some(next) and @at(next) == :floor { return next }
+  }
+
+  none
+}

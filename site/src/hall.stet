@@ -1,0 +1,123 @@
+// The hall, which is the gas together with all that it can touch. Other modules can change a Hall
+// only through these methods, so its rules hold whatever the player or the weather does.
+import random { Rng }
+import ./demon { Name, Rule }
+import ./fixtures { Fixtures }
+import ./lattice { Cell, Heading, cell_count }
+import ./particle { Particle, Speed }
+import ./plan { Plan, Tile }
+import ./temperature { luck_range }
+
+// `opening_energy` is what the hall began with, and `gained` is all that has come in from outside
+// since, less all that has gone out.
+pub type Hall {
+  pub readonly plan: Plan,
+  pub readonly particles: List<Particle>,
+  pub readonly fixtures: Fixtures,
+  pub readonly opening_count: Int,
+  pub readonly opening_energy: Int,
+  pub readonly gained: Int = 0,
+}
+  claim @particles.size == @opening_count
+  claim energy_of(@particles) + @fixtures.energy() == @opening_energy + @gained
+  // No particle is ever inside anything solid.
+  claim every one in @particles { @plan.at(one.cell).holds_gas() }
+
+pub fn energy_of(particles: [Particle]) -> Int { particles.sum(one => one.energy()) }
+
+pub fn Hall.new(floor: Plan, take particles: List<Particle>) -> Hall {
+  require particles.all(one => floor.at(one.cell).holds_gas())
+
+  fresh = Fixtures()
+  (opening_count, opening_energy) = (particles.size, energy_of(particles) + fresh.energy())
+  Hall { plan: floor, particles, fixtures: fresh, opening_count, opening_energy }
+}
+
+pub fn Hall.energy(self) -> Int { energy_of(@particles) + @fixtures.energy() }
+
+// One tick, in which the particles that share a cell collide, and then all of them move.
+pub fn Hall.step(edit self, edit dice: Rng) {
+  claim @particles.size == old @particles.size and @energy() == old @energy()
+
+  @collide(edit dice)
+  @move(edit dice)
+}
+
+fn Hall.collide(edit self, edit dice: Rng) {
+  claim @particles.size == old @particles.size and @energy() == old @energy()
+
+  // Each cell remembers a particle that has come to it, and has no partner yet.
+  var waiting = List<Int?>.filled(cell_count, none)
+  for second in 0..@particles.size {
+    b = @particles[second]
+
+    // A doorway has room only to go straight through.
+    if b.is_midway or @plan.at(b.cell) != :floor { continue }
+    first = waiting[b.cell].take() else {
+      waiting[b.cell] = second
+      continue
+    }
+
+    (@particles[first], @particles[second]) =
+      particle.collide(@particles[first], b, dice.below(2) == 0)
+  }
+}
+
+fn Hall.move(edit self, edit dice: Rng) {
+  claim @particles.size == old @particles.size and @energy() == old @energy()
+
+  for index in 0..@particles.size {
+    one = @particles[index]
+    @particles[index] = if one.is_midway {
+      Particle { ..one, is_midway: false }
+    } else {
+      @fixtures.hop(@plan, one, dice.below(luck_range))
+    }
+  }
+}
+
+// ## What the player can do
+
+// Changes a cell, and returns whether it could. Gas that's in the way of something solid is pushed
+// to the floor next to it, so the last cell of a closed pocket can't be filled while it has any.
+pub fn Hall.build(edit self, cell: Cell, tile: Tile) -> Bool {
+  claim @particles.size == old @particles.size and @energy() == old @energy()
+  claim if result { @plan.at(cell) == tile } else { identical(self, old self) }
+
+  if not tile.holds_gas() and @particles.any(one => one.cell == cell) {
+    refuge = @plan.floor_beside(cell) else return false
+    for edit one in @particles {
+      if one.cell == cell { one.cell = refuge }
+    }
+  }
+
+  @plan.set(cell, tile)
+  true
+}
+
+// Returns false if the furnace has too little work to pay for it.
+pub fn Hall.wipe(edit self, name: Name) -> Bool {
+  claim @energy() == old @energy()
+
+  @fixtures.wipe(name)
+}
+
+pub fn Hall.instruct(edit self, name: Name, rule: Rule, wipes_when_full: Bool) {
+  claim @energy() == old @energy()
+
+  @fixtures.instruct(name, rule, wipes_when_full)
+}
+
+// ## What comes from outside
+// These three are the only ways for energy to enter the hall, or to leave it.
+
+pub fn Hall.wind_furnace(edit self, work: u8) { @gained += @fixtures.wind(work) }
+
+pub fn Hall.warm_ice(edit self) { @gained += @fixtures.warm_ice() }
+
+pub fn Hall.set_speed(edit self, index: Int, speed: Speed) {
+  require 0 <= index < @particles.size
+
+  @gained += speed.energy - @particles[index].energy()
+  @particles[index].speed = speed
+}

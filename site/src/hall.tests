@@ -1,0 +1,95 @@
+const middle: Cell = 21 * lattice.columns + 26
+
+// One particle on each cell of the floor within ten hops of the middle. Half of them are fast.
+fn hall_of(floor: Plan) -> Hall {
+  var dice = random.new(1)
+  cells = lattice.disc(middle, 10).filter(cell => floor.at(cell) == :floor)
+  Hall.new(floor, cells.map(cell => Particle {
+    cell,
+    heading: Heading.all[dice.below(6)],
+    speed: Speed.all[dice.below(2)],
+  }))
+}
+
+// A small room inside a larger one. Every side of it has a door, if `rule` is given.
+fn nested_rooms(rule: Rule?) -> Hall {
+  var floor = Plan()
+  for cell in lattice.ring(middle, 5) + lattice.ring(middle, 11) { floor.set(cell, :wall) }
+  var hall = hall_of(floor)
+  chosen = rule else return hall
+  for k, outside in Heading.all {
+    var cell = middle
+    for hop in 0..5 {
+      cell = lattice.neighbor(cell, if hop < 3 { outside } else { outside.right() })
+        else panic("off the lattice")
+    }
+
+    expect hall.build(cell, :door(plan.Door { keeper: Name.all[k], outside }))
+    hall.instruct(Name.all[k], chosen, false)
+  }
+
+  hall
+}
+
+fn run(edit hall: Hall, ticks: Int, wipes: Bool) {
+  var dice = random.new(2)
+  for _ in 0..ticks {
+    hall.step(edit dice)
+    if not wipes { continue }
+    for name in Name.all { _ = hall.wipe(name) }
+  }
+}
+
+fn inner_gas(hall: Hall) -> List<Particle> {
+  hall.particles.filter(one => lattice.hops_between(one.cell, middle) < 5)
+}
+
+fn inner_degrees(hall: Hall) -> Int {
+  gas = inner_gas(hall)
+  temperature.of_gas(gas.count(one => one.speed == :fast), gas.size) else panic("the room is empty")
+}
+
+test "a fast particle goes twice as far as a slow one" {
+  var hall = Hall.new(Plan(), [
+    Particle { cell: middle, heading: :east, speed: :fast },
+    Particle { cell: middle + lattice.columns, heading: :east, speed: :slow },
+  ])
+  run(edit hall, 10, wipes: false)
+  expect hall.particles.map(one => lattice.column_of(one.cell)) == [36, 31]
+}
+
+test "particles that meet head on leave by another line" {
+  var hall = Hall.new(Plan(), [
+    Particle { cell: middle - 2, heading: :east, speed: :fast },
+    Particle { cell: middle + 2, heading: :west, speed: :fast },
+  ])
+  run(edit hall, 5, wipes: false)
+  expect hall.particles.map(one => lattice.row_of(one.cell)).sorted() == [18, 24]
+}
+
+test "a closed room keeps its gas" {
+  var hall = nested_rooms(none)
+  before = (inner_gas(hall).size, energy_of(inner_gas(hall)))
+  run(edit hall, 200, wipes: false)
+  expect (inner_gas(hall).size, energy_of(inner_gas(hall))) == before
+}
+
+test "doors cool a room while their tapes last, and the heat comes back once they're full" {
+  var hall = nested_rooms(:sort)
+  expect inner_degrees(hall) > 10
+  run(edit hall, 150, wipes: true)
+  expect inner_degrees(hall) < -10
+
+  run(edit hall, 600, wipes: false)
+  expect Name.all[..6].all(name => hall.fixtures.demon(name).is_full())
+  expect inner_degrees(hall) > 10
+  expect (hall.energy(), hall.gained) == (hall.opening_energy, 0)
+}
+
+test "a wall pushes gas aside, but can't crush it" {
+  var hall = Hall.new(Plan(), [Particle { cell: middle, heading: :east, speed: :fast }])
+  expect hall.build(middle, :wall) and hall.particles[0].cell == middle + 1
+
+  for cell in lattice.ring(middle + 1, 1) { expect hall.build(cell, :wall) }
+  expect not hall.build(middle + 1, :wall)
+}
