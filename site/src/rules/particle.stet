@@ -28,7 +28,13 @@ pub fn Particle.moved(self, cell: Cell) -> Particle {
 }
 
 pub fn Particle.bounced(self, speed: Speed) -> Particle {
-  Particle { cell: @cell, heading: @heading.reversed(), speed, is_midway: speed == :slow, has_bounced: true }
+  Particle {
+    cell: @cell,
+    heading: @heading.reversed(),
+    speed,
+    is_midway: speed == :slow,
+    has_bounced: true,
+  }
 }
 
 spec fn momentum(a: Particle, b: Particle) -> (Int, Int) {

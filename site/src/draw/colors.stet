@@ -1,0 +1,7 @@
+// The colors that several parts of the picture share, as amounts of light.
+import shading { Rgb, rgb }
+
+pub const night = rgb(0.003, 0.003, 0.007)
+pub const brass = rgb(0.72, 0.48, 0.2)
+pub const fast = rgb(1, 0.24, 0.06)
+pub const slow = rgb(0.1, 0.5, 1)
