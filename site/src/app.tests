@@ -35,6 +35,12 @@ fn color_at(tab: BrowserTab, at: Vec2) -> TestColor {
   tab.color_at(css("canvas"), x, y)
 }
 
+// The darkest of three tiles in a row, since a particle may be over any one of them.
+fn floor_color(tab: BrowserTab, column: Int, row: Int) -> TestColor {
+  samples = [-1, 0, 1].map(shift => color_at(tab, spot(column + shift, row)))
+  samples.min_by(color => color.r + color.g + color.b) else panic("there are three")
+}
+
 fn is_brass(color: TestColor) -> Bool { color.r > color.g > color.b + 25 and color.g > 130 }
 
 test "a browser with no GPU is told so" {
@@ -46,4 +52,12 @@ test "the walls are drawn where the plan has them" {
   take_picture(tab)
   expect is_brass(color_at(tab, spot(13, 11))) and is_brass(color_at(tab, spot(46, 11)))
   expect not is_brass(color_at(tab, spot(17, 21)))
+}
+
+test "the cold room glows blue, and the hot room red" {
+  tab = open_hall()
+  take_picture(tab)
+  (cold, hot) = (floor_color(tab, 24, 21), floor_color(tab, 40, 11))
+  expect cold.b > 110 and cold.r < 60
+  expect hot.r > 130 and hot.b < 70
 }

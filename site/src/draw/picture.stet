@@ -4,16 +4,21 @@ import graphics { Frame }
 import ../play/game { Game }
 import ../play/geometry
 import ./colors
+import ./film
+import ./floor
 import ./gas
 import ./walls
 
 // `moment` is how much of the latest tick has been shown, from 0.0 to 1.0.
 pub fn draw(canvas: HTMLCanvasElement, shown: Game, moment: F32) {
-  frame = Frame.new(canvas)
+  var frame = Frame.new(canvas)
   pixel_size = geometry.view.size.y / F32(frame.height)
-  frame.render_to_screen(colors.night, (edit pass) => {
+  scene = frame.render_to_texture(frame.width, frame.height, colors.night.opaque(), (edit pass) => {
     pass.camera = geometry.view
+    floor.draw(edit pass, shown.hall.plan, shown.survey, pixel_size)
     gas.draw(edit pass, shown.hall.particles, moment)
     walls.draw(edit pass, shown.hall.plan, pixel_size)
   })
+
+  film.develop(frame, scene)
 }
