@@ -1,16 +1,25 @@
 // One game: a hall, and the time that has passed in it.
 import random { Rng }
+import ../rules/demon { Name }
 import ../rules/hall { Hall }
+import ./geometry
 import ./scene { Scene }
+import ./sky { Sky }
 import ./survey { Survey }
+import ./weather
 
 pub const ticks_per_second = 10
 
+// The furnace sees to one full tape at each stroke, so a door stands open while it waits its turn.
+const ticks_per_stroke = 6
+
+// `lasted` is the number of ticks for which there was any ice.
 pub type Game {
   pub readonly scene: Scene,
-  pub hall: Hall,
+  pub readonly hall: Hall,
   pub readonly survey: Survey,
   pub readonly ticks: Int = 0,
+  pub readonly lasted: Int = 0,
   dice: Rng,
 }
 
@@ -22,6 +31,20 @@ pub fn Game.new(scene: Scene, seed: Int) -> Game {
 
 pub fn Game.tick(edit self) {
   @ticks += 1
+  if not @hall.fixtures.ice.is_gone() { @lasted = @ticks }
+  weather.blow(edit @hall, Sky.at(@ticks), geometry.center_of(@scene.swan), edit @dice)
+  @hall.wind_furnace(@scene.work_per_tick)
+  if @ticks % ticks_per_stroke == 0 { @wipe_a_full_tape() }
   @hall.step(edit @dice)
   @survey.update(@hall)
+}
+
+// The choice is random, so that no demon is always last when work is short.
+fn Game.wipe_a_full_tape(edit self) {
+  waiting = Name.all.filter(name => {
+    keeper = @hall.fixtures.demon(name)
+    keeper.is_full() and keeper.wipes_when_full
+  })
+
+  if @dice.choice(waiting) is some(name) { _ = @hall.wipe(name) }
 }

@@ -11,8 +11,8 @@ pub const plinth_radius = 4
 pub const furnace_radius = 3
 const particle_count = 2400
 
-pub table Scene | title: Str     | swan: Cell | furnace: Cell {
-  icehouse      | "The icehouse" | at(17, 21) | at(42, 32)
+pub table Scene | title: Str     | swan: Cell | furnace: Cell | work_per_tick: u8 {
+  icehouse      | "The icehouse" | at(17, 21) | at(43, 32)    | 3
 }
 
 // A hexagon of wall, and how warm the gas in it is at first.
@@ -42,16 +42,22 @@ fn Scene.layout(self) -> Layout {
         (at(10, 16), :north_west),
         (at(36, 14), :north_east),
       ],
-      windows: windows_at([6, 22, 38]),
+      windows: windows_between(0, columns),
     }
   }
 }
 
-// Windows in the top and bottom of the frame, which begin at these columns.
-fn windows_at(starts: [Int]) -> List<Cell> {
+// The windows that lie between two columns. The frame has three along each side.
+fn windows_between(first: Int, last: Int) -> List<Cell> {
   lattice.cells_where(cell => {
-    column = lattice.column_of(cell)
-    lattice.is_on_edge(cell) and starts.any(start => start <= column < start + 9)
+    (column, row) = (lattice.column_of(cell), lattice.row_of(cell))
+    is_glazed = if row == 0 or row == lattice.rows - 1 {
+      column % 17 >= 3
+    } else {
+      2 <= row % 14 <= 12
+    }
+
+    lattice.is_on_edge(cell) and is_glazed and first <= column <= last
   })
 }
 

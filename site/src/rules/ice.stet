@@ -5,7 +5,7 @@ import ./temperature { Degrees, Luck }
 
 // Both of these are in quanta: the heat that warms the ice by a degree, and that melts all of it.
 const heat_per_degree = 8
-pub const mass = 1200
+pub const mass = 600
 
 const thaw = -temperature.coldest * heat_per_degree
 

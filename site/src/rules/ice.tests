@@ -4,7 +4,7 @@ test "ice warms to zero before it melts, and then melts away" {
   for _ in 0..80 { _ = ice.touch(:fast, 0) }
   expect (ice.degrees(), ice.percent_left()) == (0, 100)
 
-  for _ in 0..1199 { _ = ice.touch(:fast, 0) }
+  for _ in 0..599 { _ = ice.touch(:fast, 0) }
   expect ice.percent_left() == 1 and not ice.is_gone()
   expect ice.touch(:fast, 0) == :slow and ice.is_gone()
   expect ice.touch(:fast, 0) == :fast and ice.touch(:slow, 0) == :slow
@@ -12,7 +12,7 @@ test "ice warms to zero before it melts, and then melts away" {
 
 test "slow particles cool the ice, but don't bring back what has melted" {
   var ice = Ice()
-  for _ in 0..380 { _ = ice.absorb() }
+  for _ in 0..230 { _ = ice.absorb() }
   for _ in 0..1000 { _ = ice.touch(:slow, 0) }
   expect (ice.degrees(), ice.percent_left()) == (-25, 75)
 }
