@@ -2,6 +2,7 @@
 import browser
 import gpu
 import graphics
+import ./draw/motion { Motion }
 import ./draw/picture
 import ./play/game { Game, ticks_per_second }
 
@@ -25,20 +26,22 @@ task find_gpu {
 task animate {
   run while @has_gpu == true and @screen is some(canvas)
 
-  var last_frame = await Window.next_frame(), moment = 1.0
+  var last_frame = await Window.next_frame(), moment = 1.0, moving = Motion()
   loop {
     now = await Window.next_frame()
 
     // A hidden tab gets no frames, so the gap is limited.
-    moment += min(now - last_frame, 250.0) / 1000.0 * F64(ticks_per_second)
+    seconds = min(now - last_frame, 250.0) / 1000.0
+    moment += seconds * F64(ticks_per_second)
     last_frame = now
     while moment > 1.0 {
       @current.tick()
       moment -= 1.0
     }
 
+    moving.follow(@current.hall, F32(seconds))
     graphics.resize_to_display(canvas)
-    picture.draw(canvas, @current, F32(moment))
+    picture.draw(canvas, @current, moving, F32(moment))
   }
 }
 

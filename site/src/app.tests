@@ -1,5 +1,6 @@
-import shading { Vec2 }
+import shading { Vec2, vec2 }
 import test_tabs { BrowserTab, TestColor, css, open_blank_tab, open_tab, wait }
+import ./draw/doors
 import ./play/geometry
 import ./rules/lattice
 
@@ -43,6 +44,17 @@ fn floor_color(tab: BrowserTab, column: Int, row: Int) -> TestColor {
 
 fn is_brass(color: TestColor) -> Bool { color.r > color.g > color.b + 25 and color.g > 130 }
 
+fn is_red(color: TestColor) -> Bool { color.r > 150 and color.r > color.b + 60 }
+
+fn is_blue(color: TestColor) -> Bool { color.b > 150 and color.b > color.r + 60 }
+
+fn is_green(color: TestColor) -> Bool { color.g > 150 and color.g > max(color.r, color.b) + 40 }
+
+// The colors round the tape of the door at this place.
+fn tape_colors(tab: BrowserTab, door: Vec2) -> List<TestColor> {
+  List.filled_by(48, square => color_at(tab, doors.place_on_tape(door, F32(square))))
+}
+
 test "a browser with no GPU is told so" {
   expect open_tab("/").is_visible("This page needs WebGPU.")
 }
@@ -60,4 +72,18 @@ test "the cold room glows blue, and the hot room red" {
   (cold, hot) = (floor_color(tab, 24, 21), floor_color(tab, 40, 11))
   expect cold.b > 110 and cold.r < 60
   expect hot.r > 130 and hot.b < 70
+}
+
+test "a door shows its rule, and its demon leaves colored squares behind it on the tape" {
+  tab = open_hall()
+  wait(4s)
+  take_picture(tab)
+  door = spot(17, 11)
+  expect is_red(color_at(tab, door + vec2(0, -1.37)))
+    and is_blue(color_at(tab, door + vec2(0, 1.37)))
+
+  tape = tape_colors(tab, door)
+  demon_at = tape.find_where(is_green) else panic("there's no demon")
+  expect tape[..demon_at].any(is_red) and tape[..demon_at].any(is_blue)
+  expect tape[demon_at + 8..].all(color => not is_red(color) and not is_blue(color))
 }

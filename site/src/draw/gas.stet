@@ -25,8 +25,11 @@ pub fn draw(edit pass: RenderPass, particles: [Particle], moment: F32) {
 
 fn streak_of(one: Particle, index: Int, moment: F32) -> Streak {
   (head, tail) = path_of(one, moment)
-  color = if one.speed == :fast { colors.fast } else { colors.slow }
-  Streak { head: head + lane_of(index), tail: tail + lane_of(index), color }
+  Streak {
+    head: head + lane_of(index),
+    tail: tail + lane_of(index),
+    color: colors.of_speed(one.speed),
+  }
 }
 
 // Each particle keeps to a lane of its own, or those that share a cell would look like one.

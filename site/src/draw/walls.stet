@@ -36,7 +36,7 @@ fn rails_of(floor: Plan) -> List<Rail> {
   var rails = List<Rail>()
   for cell in lattice.cells_where(cell => floor.at(cell) == :wall) {
     from = center_of(cell)
-    joins = Heading.all.filter(heading => floor.ahead(cell, heading) != :floor)
+    joins = Heading.all.filter(heading => not floor.ahead(cell, heading).holds_gas())
     for heading in joins { rails.push(Rail { from, to: from + step_of(heading) * 0.5 }) }
     if joins.is_empty() { rails.push(Rail { from, to: from + step_of(:east) * 0.01 }) }
   }
