@@ -55,6 +55,8 @@ fn tape_colors(tab: BrowserTab, door: Vec2) -> List<TestColor> {
   List.filled_by(48, square => color_at(tab, doors.place_on_tape(door, F32(square))))
 }
 
+fn is_ice(color: TestColor) -> Bool { color.b > 200 and color.g > 170 and color.r > 90 }
+
 test "a browser with no GPU is told so" {
   expect open_tab("/").is_visible("This page needs WebGPU.")
 }
@@ -86,4 +88,14 @@ test "a door shows its rule, and its demon leaves colored squares behind it on t
   demon_at = tape.find_where(is_green) else panic("there's no demon")
   expect tape[..demon_at].any(is_red) and tape[..demon_at].any(is_blue)
   expect tape[demon_at + 8..].all(color => not is_red(color) and not is_blue(color))
+}
+
+test "the swan stands on its plinth, with its neck up and its wing spread" {
+  tab = open_hall()
+  take_picture(tab)
+  for offset in [vec2(-1.1, -2.75), vec2(-1.6, 1.7), vec2(2, 0.3)] {
+    expect is_ice(color_at(tab, spot(17, 21) + offset))
+  }
+
+  expect color_at(tab, spot(17, 21) + vec2(-3.2, 0)).g < 80
 }

@@ -10,6 +10,7 @@ import ./film
 import ./floor
 import ./gas
 import ./motion { Motion }
+import ./swan
 import ./walls
 
 // `moment` is how much of the latest tick has been shown, from 0.0 to 1.0.
@@ -21,6 +22,13 @@ pub fn draw(canvas: HTMLCanvasElement, shown: Game, moving: Motion, moment: F32)
     floor.draw(edit pass, shown.hall.plan, shown.survey, pixel_size)
     doors.draw_mats(edit pass, shown.hall.plan, pixel_size)
     gas.draw(edit pass, shown.hall.particles, moment)
+    swan.draw(
+      edit pass,
+      geometry.center_of(shown.scene.swan),
+      shown.hall.fixtures.ice,
+      moving.seconds,
+      pixel_size,
+    )
     walls.draw(edit pass, shown.hall.plan, pixel_size)
     doors.draw(edit pass, shown.hall, moving, pixel_size)
     demons.draw(edit pass, shown.hall, moving, pixel_size)
