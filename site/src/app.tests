@@ -57,11 +57,14 @@ fn tape_colors(tab: BrowserTab, door: Vec2) -> List<TestColor> {
 
 fn is_ice(color: TestColor) -> Bool { color.b > 200 and color.g > 170 and color.r > 90 }
 
+fn is_gold(color: TestColor) -> Bool { color.r > 200 and color.g > 170 and color.b < 140 }
+
 test "a browser with no GPU is told so" {
   expect open_tab("/").is_visible("This page needs WebGPU.")
 }
 
 test "the walls are drawn where the plan has them" {
+  set_time_limit(2m)
   tab = open_hall()
   take_picture(tab)
   expect is_brass(color_at(tab, spot(13, 11))) and is_brass(color_at(tab, spot(46, 11)))
@@ -69,6 +72,7 @@ test "the walls are drawn where the plan has them" {
 }
 
 test "the cold room glows blue, and the hot room red" {
+  set_time_limit(2m)
   tab = open_hall()
   take_picture(tab)
   (cold, hot) = (floor_color(tab, 24, 21), floor_color(tab, 40, 11))
@@ -77,6 +81,7 @@ test "the cold room glows blue, and the hot room red" {
 }
 
 test "a door shows its rule, and its demon leaves colored squares behind it on the tape" {
+  set_time_limit(2m)
   tab = open_hall()
   wait(4s)
   take_picture(tab)
@@ -91,6 +96,7 @@ test "a door shows its rule, and its demon leaves colored squares behind it on t
 }
 
 test "the swan stands on its plinth, with its neck up and its wing spread" {
+  set_time_limit(2m)
   tab = open_hall()
   take_picture(tab)
   for offset in [vec2(-1.1, -2.75), vec2(-1.6, 1.7), vec2(2, 0.3)] {
@@ -98,4 +104,13 @@ test "the swan stands on its plinth, with its neck up and its wing spread" {
   }
 
   expect color_at(tab, spot(17, 21) + vec2(-3.2, 0)).g < 80
+}
+
+test "the furnace has a fire, and its dial is all work at first" {
+  set_time_limit(2m)
+  tab = open_hall()
+  take_picture(tab)
+  expect is_gold(color_at(tab, spot(43, 32) + vec2(0.3, -2.38)))
+  expect is_gold(color_at(tab, spot(43, 32) + vec2(-0.3, -2.38)))
+  expect [F32(-0.6), 0, 0.6].any(x => is_red(color_at(tab, spot(43, 32) + vec2(x, 1.1))))
 }

@@ -10,11 +10,17 @@ import ./shapes
 
 const head_radius: F32 = 0.15
 
-data Streak { head: Vec2, tail: Vec2, color: Rgb }
+pub data Streak { head: Vec2, tail: Vec2, color: Rgb }
 
 // `moment` is how much of the latest tick has been shown, from 0.0 to 1.0.
 pub fn draw(edit pass: RenderPass, particles: [Particle], moment: F32) {
-  streaks = List.filled_by(particles.size, index => streak_of(particles[index], index, moment))
+  draw_streaks(
+    edit pass,
+    List.filled_by(particles.size, index => streak_of(particles[index], index, moment)),
+  )
+}
+
+pub fn draw_streaks(edit pass: RenderPass, streaks: [Streak]) {
   pass.draw_quads(
     gpu.Buffer.of(streaks),
     :add,

@@ -1,6 +1,6 @@
 // The whole picture of a game, from the floor up.
 import browser
-import graphics { Frame }
+import graphics { Frame, RenderPass }
 import ../play/game { Game }
 import ../play/geometry
 import ./colors
@@ -9,7 +9,9 @@ import ./doors
 import ./film
 import ./floor
 import ./gas
+import ./hearth
 import ./motion { Motion }
+import ./sparks
 import ./swan
 import ./walls
 
@@ -19,20 +21,23 @@ pub fn draw(canvas: HTMLCanvasElement, shown: Game, moving: Motion, moment: F32)
   pixel_size = geometry.view.size.y / F32(frame.height)
   scene = frame.render_to_texture(frame.width, frame.height, colors.night.opaque(), (edit pass) => {
     pass.camera = geometry.view
-    floor.draw(edit pass, shown.hall.plan, shown.survey, pixel_size)
-    doors.draw_mats(edit pass, shown.hall.plan, pixel_size)
-    gas.draw(edit pass, shown.hall.particles, moment)
-    swan.draw(
-      edit pass,
-      geometry.center_of(shown.scene.swan),
-      shown.hall.fixtures.ice,
-      moving.seconds,
-      pixel_size,
-    )
-    walls.draw(edit pass, shown.hall.plan, pixel_size)
-    doors.draw(edit pass, shown.hall, moving, pixel_size)
-    demons.draw(edit pass, shown.hall, moving, pixel_size)
+    draw_hall(edit pass, shown, moving, moment, pixel_size)
   })
 
   film.develop(frame, scene)
+}
+
+fn draw_hall(edit pass: RenderPass, shown: Game, moving: Motion, moment: F32, pixel_size: F32) {
+  (plan, fixtures) = (shown.hall.plan, shown.hall.fixtures)
+  (swan_at, furnace_at) =
+    (geometry.center_of(shown.scene.swan), geometry.center_of(shown.scene.furnace))
+  floor.draw(edit pass, plan, shown.survey, pixel_size)
+  doors.draw_mats(edit pass, plan, pixel_size)
+  gas.draw(edit pass, shown.hall.particles, moment)
+  swan.draw(edit pass, swan_at, fixtures.ice, moving.seconds, pixel_size)
+  hearth.draw(edit pass, furnace_at, fixtures.furnace, moving.seconds, pixel_size)
+  walls.draw(edit pass, plan, pixel_size)
+  doors.draw(edit pass, shown.hall, moving, pixel_size)
+  gas.draw_streaks(edit pass, sparks.in_flight(plan, moving, furnace_at))
+  demons.draw(edit pass, shown.hall, moving, pixel_size)
 }
