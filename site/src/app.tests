@@ -23,6 +23,14 @@ fn take_picture(tab: BrowserTab) {
   tab.set_gpu_drawing(false)
 }
 
+// A long wait is quicker with few frames.
+fn let_pass(tab: BrowserTab, time: Duration) {
+  tab.set_frame_rate(4)
+  wait(time)
+  tab.set_frame_rate(20)
+  wait(250ms)
+}
+
 fn spot(column: Int, row: Int) -> Vec2 { geometry.center_of(row * lattice.columns + column) }
 
 // A place on the floor, in pixels from the canvas's corner.
@@ -57,7 +65,7 @@ fn tape_colors(tab: BrowserTab, door: Vec2) -> List<TestColor> {
 
 fn is_ice(color: TestColor) -> Bool { color.b > 200 and color.g > 170 and color.r > 90 }
 
-fn is_gold(color: TestColor) -> Bool { color.r > 200 and color.g > 170 and color.b < 140 }
+fn is_gold(color: TestColor) -> Bool { color.r > 200 and color.g > 160 and color.b < 140 }
 
 test "a browser with no GPU is told so" {
   expect open_tab("/").is_visible("This page needs WebGPU.")
@@ -113,4 +121,16 @@ test "the furnace has a fire, and its dial is all work at first" {
   expect is_gold(color_at(tab, spot(43, 32) + vec2(0.3, -2.38)))
   expect is_gold(color_at(tab, spot(43, 32) + vec2(-0.3, -2.38)))
   expect [F32(-0.6), 0, 0.6].any(x => is_red(color_at(tab, spot(43, 32) + vec2(x, 1.1))))
+}
+
+test "the sun lights a patch of floor in the morning, and the windows brighten" {
+  set_time_limit(2m)
+  tab = open_hall()
+  take_picture(tab)
+  expect color_at(tab, spot(26, 0)).r < 90
+
+  let_pass(tab, 42s)
+  take_picture(tab)
+  expect color_at(tab, spot(26, 0)).r > 160
+  expect floor_color(tab, 30, 16).g > floor_color(tab, 48, 22).g + 40
 }

@@ -8,12 +8,11 @@ import ../rules/lattice { cell_count }
 import ../rules/plan { Plan }
 import ./shapes
 
-const slate = rgb(0.016, 0.016, 0.024)
-const pane = rgb(0.5, 0.55, 0.6)
+const slate = rgb(0.022, 0.02, 0.03)
 
 data Tile { center: Vec2, color: Rgb }
 
-pub fn draw(edit pass: RenderPass, plan: Plan, measured: Survey, pixel_size: F32) {
+pub fn draw(edit pass: RenderPass, plan: Plan, measured: Survey, pane: Rgb, pixel_size: F32) {
   tiles = List.filled_by(cell_count, cell => {
     color = match plan.at(cell) {
       :floor | :wall | :door(_) => glow_of(measured.air[cell])

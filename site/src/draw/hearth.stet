@@ -12,7 +12,7 @@ import ./shapes { coverage }
 
 pub const dial_radius: F32 = 2.4
 const wheel_radius: F32 = 1.75
-const iron = rgb(0.022, 0.018, 0.02)
+const iron = rgb(0.012, 0.009, 0.011)
 const ember = rgb(1, 0.07, 0.015)
 
 // `work` and `heat` are shares of what the furnace can hold.
@@ -59,8 +59,9 @@ fn Hearth.to_wheel(self, at: Vec2) -> F32 {
 // Work fills the dial clockwise from the top, and heat fills it the other way.
 fn Hearth.dial_at(self, at: Vec2) -> Rgb {
   share = fract(at.x.atan2(-at.y) / tau)
-  color =
-    (iron * 2.5).mix(colors.gold * 1.6, step(share, @work)).mix(ember * 1.6, step(1 - @heat, share))
+  color = (iron * 2.5)
+    .mix(colors.gold * 1.35, step(share, @work))
+    .mix(ember * 1.6, step(1 - @heat, share))
 
   // There's a notch for each whole tape's worth.
   color * smoothstep(0.49, 0.46, (fract(share * 10) - 0.5).abs())

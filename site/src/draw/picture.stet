@@ -3,6 +3,7 @@ import browser
 import graphics { Frame, RenderPass }
 import ../play/game { Game }
 import ../play/geometry
+import ../play/sky { Sky }
 import ./colors
 import ./demons
 import ./doors
@@ -10,6 +11,7 @@ import ./film
 import ./floor
 import ./gas
 import ./hearth
+import ./light
 import ./motion { Motion }
 import ./sparks
 import ./swan
@@ -31,7 +33,9 @@ fn draw_hall(edit pass: RenderPass, shown: Game, moving: Motion, moment: F32, pi
   (plan, fixtures) = (shown.hall.plan, shown.hall.fixtures)
   (swan_at, furnace_at) =
     (geometry.center_of(shown.scene.swan), geometry.center_of(shown.scene.furnace))
-  floor.draw(edit pass, plan, shown.survey, pixel_size)
+  outside = Sky.at(shown.ticks, moment)
+  floor.draw(edit pass, plan, shown.survey, light.of_sky(outside), pixel_size)
+  light.draw_sun(edit pass, outside)
   doors.draw_mats(edit pass, plan, pixel_size)
   gas.draw(edit pass, shown.hall.particles, moment)
   swan.draw(edit pass, swan_at, fixtures.ice, moving.seconds, pixel_size)

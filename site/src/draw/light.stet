@@ -1,0 +1,37 @@
+// The light that heats the hall.
+import gpu
+import graphics { Fragment, RenderPass }
+import shading { Quad, Rgb, Vec2, fract, rgb, smoothstep, vec2, white }
+import ../play/sky { Sky }
+
+// The color of the day outside, as the windows show it.
+pub fn of_sky(outside: Sky) -> Rgb {
+  rgb(0.03, 0.05, 0.16)
+    .mix(rgb(0.4, 0.13, 0.08), smoothstep(0, 0.2, outside.daylight))
+    .mix(rgb(0.52, 0.34, 0.13), smoothstep(0.15, 0.8, outside.daylight))
+}
+
+// The patch of sun brightens the colors under it, since adding much light would turn them gray.
+pub fn draw_sun(edit pass: RenderPass, outside: Sky) {
+  patch = gpu.Buffer.of([Quad.square(outside.patch_center, 12)])
+  pass.draw_quads(
+    patch,
+    :multiply,
+    quad => quad,
+    (pixel, _) => white.mix(rgb(2.6, 2.1, 1.45), sun_at(pixel, outside)).opaque(),
+  )
+  pass.draw_quads(
+    patch,
+    :add,
+    quad => quad,
+    (pixel, _) => rgb(0.05, 0.045, 0.004).with_alpha(sun_at(pixel, outside)),
+  )
+}
+
+// The skylight's bars cast shadows across the patch.
+fn sun_at(pixel: Fragment, outside: Sky) -> F32 {
+  at = pixel.position_2d()
+  panes = outside.through_skylight(at) * vec2(1, 1.5) + vec2(0, 0.5)
+  from_middle = (panes.map(fract) - 0.5).abs()
+  outside.sun_on(at) * smoothstep(0.485, 0.445, max(from_middle.x, from_middle.y))
+}
