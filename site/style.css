@@ -1,2 +1,75 @@
-body { margin: 0; color: white; background: black; }
-canvas { display: block; width: min(100vw, 100dvh * 54 / 38); aspect-ratio: 54 / 38; }
+@import "stet/look";
+@palette { color: #d9a441; gray: cool }
+
+:root {
+  --font-heading: "Iowan Old Style", Palatino, "Palatino Linotype", Georgia, serif;
+  --font-size: 14px;
+  --night: #07060c;
+  --panel: #100e19;
+  --line: #2a2638;
+  --hot: #ff8552;
+  --cold: #7cc7ff;
+  --work: #f3c659;
+}
+
+body { background: var(--night); }
+main { display: grid; grid-template-columns: minmax(0, 1fr) 22rem; height: 100dvh; background: var(--night); }
+.hot { color: var(--hot); }
+.cold { color: var(--cold); }
+.work { color: var(--work); }
+
+/* The hall and its toolbar */
+
+.table { display: flex; flex-direction: column; gap: 0.5rem; min-height: 0; padding: 0.75rem; }
+.toolbar, .clock { display: flex; flex-wrap: wrap; align-items: center; gap: 0.5rem 0.75rem; }
+.clock { margin-inline-start: auto; }
+.clock time { font: 1.15rem var(--font-heading); font-variant-numeric: lining-nums tabular-nums; }
+.segmented [aria-pressed="true"] { color: var(--work); }
+
+/* The canvas has the shape of the view in geometry.stet, and is as large as fits. */
+.stage { flex: 1; display: grid; place-items: center; min-height: 0; container-type: size; }
+.hall { position: relative; width: min(100cqw, 100cqh * 54 / 38); aspect-ratio: 54 / 38; container-type: inline-size; }
+canvas { position: absolute; width: 100%; height: 100%; border-radius: 0.5rem; touch-action: none; }
+
+.label { position: absolute; translate: -50% -50%; white-space: nowrap; pointer-events: none; user-select: none; }
+.reading { padding: 0.15em 0.55em; border-radius: 1em; font-size: max(1.7cqw, 10px); font-weight: 600; font-variant-numeric: tabular-nums; background: #07060cb0; }
+.name { padding: 0.1em 0.5em; border-radius: 1em; font-size: max(1.05cqw, 7px); color: #8fe6a5; background: #07060cb0; }
+.notice { position: absolute; top: 50%; left: 50%; translate: -50% -50%; padding: 1.25rem 1.75rem; border: 1px solid var(--line); border-radius: 0.75rem; text-align: center; background: #100e19ee; }
+
+/* The readings */
+
+aside { display: flex; flex-direction: column; gap: 1rem; padding: 1rem 1.25rem; overflow-y: auto; border-inline-start: 1px solid var(--line); background: var(--panel); font-variant-numeric: tabular-nums; }
+aside h1 { margin-bottom: 0.35rem; font-size: 1.7rem; font-weight: 500; color: var(--work); }
+aside h2 { font-family: var(--font-heading); display: flex; align-items: baseline; justify-content: space-between; margin-bottom: 0.4rem; font-size: 1.1rem; font-weight: 500; }
+aside h2 small { font: 0.85rem var(--font-sans); }
+aside p, dt { color: var(--muted-foreground); }
+
+.figures { display: grid; grid-template-columns: repeat(3, 1fr); }
+.figures dd { margin: 0; font-size: 1.7rem; font-weight: 600; line-height: 1.2; }
+.gauge { display: flex; justify-content: space-between; height: 0.6rem; overflow: hidden; border-radius: 0.3rem; background: var(--line); }
+.gauge div { background: currentColor; }
+.books { margin-top: auto; font-size: 0.75rem; }
+.books p { margin: 0; }
+
+/* The demons */
+
+.roster ul { display: grid; gap: 0.5rem; margin: 0; padding: 0; list-style: none; }
+.roster li { display: grid; grid-template-columns: 4.8rem minmax(0, 1fr) auto auto; align-items: center; gap: 0.2rem 0.3rem; margin: 0; padding-top: 0.4rem; border-top: 1px solid var(--line); }
+.roster b { font-weight: 500; color: #8fe6a5; }
+.roster select, .roster button { height: 1.7rem; min-height: 0; padding-block: 0; font-size: 0.85rem; }
+.roster [aria-pressed="true"] { color: var(--work); background: #f3c65922; }
+.roster .wipe { grid-column: span 2; }
+.asleep b { color: var(--muted-foreground); }
+.asleep .wipe { color: var(--night); background: var(--work); }
+.tape { grid-column: span 2; display: grid; grid-template-columns: repeat(24, 1fr); gap: 2px; }
+.tape i { aspect-ratio: 1; border-radius: 1px; background: var(--line); }
+.tape .hot, .tape .cold { background: currentColor; }
+.tape .refused { opacity: 0.5; }
+.toasts { --toasts-inset: auto auto 2rem 2rem; }
+
+@media (orientation: portrait), (max-width: 50rem) {
+  main { display: block; height: auto; }
+  .table { padding: 0.5rem; }
+  .stage { flex: none; aspect-ratio: 54 / 38; }
+  aside { border: 0; }
+}

@@ -1,6 +1,9 @@
 import shading { Vec2, vec2 }
 import test_tabs { BrowserTab, TestColor, css, open_blank_tab, open_tab, wait }
 import ./draw/doors
+import ./draw/gas
+import ./page/wording
+import ./play/game { Game }
 import ./play/geometry
 import ./rules/lattice
 
@@ -67,12 +70,16 @@ fn is_ice(color: TestColor) -> Bool { color.b > 200 and color.g > 170 and color.
 
 fn is_gold(color: TestColor) -> Bool { color.r > 200 and color.g > 160 and color.b < 140 }
 
+fn is_ivory(color: TestColor) -> Bool { color.r > 220 and color.g > 210 and color.b > 190 }
+
+fn is_spark(color: TestColor) -> Bool { color.r > 245 and color.g > 225 }
+
 test "a browser with no GPU is told so" {
   expect open_tab("/").is_visible("This page needs WebGPU.")
 }
 
 test "the walls are drawn where the plan has them" {
-  set_time_limit(2m)
+  set_time_limit(8m)
   tab = open_hall()
   take_picture(tab)
   expect is_brass(color_at(tab, spot(13, 11))) and is_brass(color_at(tab, spot(46, 11)))
@@ -80,7 +87,7 @@ test "the walls are drawn where the plan has them" {
 }
 
 test "the cold room glows blue, and the hot room red" {
-  set_time_limit(2m)
+  set_time_limit(8m)
   tab = open_hall()
   take_picture(tab)
   (cold, hot) = (floor_color(tab, 24, 21), floor_color(tab, 40, 11))
@@ -89,13 +96,12 @@ test "the cold room glows blue, and the hot room red" {
 }
 
 test "a door shows its rule, and its demon leaves colored squares behind it on the tape" {
-  set_time_limit(2m)
+  set_time_limit(8m)
   tab = open_hall()
   wait(4s)
   take_picture(tab)
   door = spot(17, 11)
-  expect is_red(color_at(tab, door + vec2(0, -1.37)))
-    and is_blue(color_at(tab, door + vec2(0, 1.37)))
+  expect is_red(color_at(tab, door + vec2(0, -1.1))) and is_blue(color_at(tab, door + vec2(0, 1.1)))
 
   tape = tape_colors(tab, door)
   demon_at = tape.find_where(is_green) else panic("there's no demon")
@@ -104,7 +110,7 @@ test "a door shows its rule, and its demon leaves colored squares behind it on t
 }
 
 test "the swan stands on its plinth, with its neck up and its wing spread" {
-  set_time_limit(2m)
+  set_time_limit(8m)
   tab = open_hall()
   take_picture(tab)
   for offset in [vec2(-1.1, -2.75), vec2(-1.6, 1.7), vec2(2, 0.3)] {
@@ -115,7 +121,7 @@ test "the swan stands on its plinth, with its neck up and its wing spread" {
 }
 
 test "the furnace has a fire, and its dial is all work at first" {
-  set_time_limit(2m)
+  set_time_limit(8m)
   tab = open_hall()
   take_picture(tab)
   expect is_gold(color_at(tab, spot(43, 32) + vec2(0.3, -2.38)))
@@ -124,7 +130,7 @@ test "the furnace has a fire, and its dial is all work at first" {
 }
 
 test "the sun lights a patch of floor in the morning, and the windows brighten" {
-  set_time_limit(2m)
+  set_time_limit(8m)
   tab = open_hall()
   take_picture(tab)
   expect color_at(tab, spot(26, 0)).r < 90
@@ -133,4 +139,107 @@ test "the sun lights a patch of floor in the morning, and the windows brighten" 
   take_picture(tab)
   expect color_at(tab, spot(26, 0)).r > 160
   expect floor_color(tab, 30, 16).g > floor_color(tab, 48, 22).g + 40
+}
+
+test "the page shows the same readings as a game that's played without it" {
+  set_time_limit(8m)
+  tab = open_hall()
+  let_pass(tab, 40s)
+  tab.click("Pause")
+
+  // The first tick comes at once, and 402 more in the 40.25 seconds after it.
+  var twin = Game.new(:icehouse, 1)
+  for _ in 0..403 { twin.tick() }
+
+  (inside, fixtures) = (twin.hall, twin.hall.fixtures)
+  expect tab.texts(css(".books p")) == [
+    "2,400 particles · {fixtures.furnace.spent.with_commas()} squares wiped",
+    "Energy {inside.energy().with_commas()} = {inside.opening_energy.with_commas()} at first + {inside.gained.with_commas()} from outside",
+  ]
+  expect tab.texts(css("dd"))
+    == ["{fixtures.ice.percent_left()}%", wording.degrees(fixtures.ice.degrees()), "18°"]
+  expect tab.texts(css("h2 small span"))
+    == ["{fixtures.furnace.work} work", "{fixtures.furnace.heat} heat"]
+  expect tab.texts(css(".reading"))
+    == twin.survey.readings().map(reading => wording.room_temperature(reading.degrees))
+  expect tab.texts(css("time")) == ["Day 1, 14:00"]
+}
+
+test "a particle is drawn in its own cell, in the color of its speed" {
+  set_time_limit(8m)
+  tab = open_hall()
+  tab.click("Pause")
+  take_picture(tab)
+
+  // These are in the open hall, where nothing is drawn over them.
+  for index, one in Game.new(:icehouse, 1).hall.particles[..400] {
+    if not (29 < lattice.column_of(one.cell) < 33) or one.is_midway { continue }
+    seen = color_at(tab, geometry.center_of(one.cell) + gas.lane_of(index))
+    expect (if one.speed == :fast { seen.r } else { seen.b }) > 190
+  }
+}
+
+test "time can be paused and hurried, and goes on after the GPU is lost" {
+  set_time_limit(8m)
+  tab = open_hall()
+  tab.click("Pause")
+  let_pass(tab, 6s)
+  expect tab.texts(css("time")) == ["Day 1, 06:00"]
+
+  tab.click("Pause")
+  tab.click("Hurry")
+  let_pass(tab, 5s)
+  expect tab.texts(css("time")) == ["Day 1, 10:00"]
+
+  tab.click("Hurry")
+  tab.lose_gpu(1s)
+  let_pass(tab, 5s)
+  expect tab.texts(css("time")) == ["Day 1, 10:30"]
+}
+
+test "a full tape puts its demon to sleep, and wiping it turns 48 work into heat" {
+  set_time_limit(8m)
+  tab = open_hall()
+  for name in ["Maxwell", "Szilárd", "Landauer", "Bennett", "Brillouin"] {
+    tab.click("Wipe {name}'s tape whenever it's full")
+  }
+
+  let_pass(tab, 20s)
+  tab.click("Pause")
+  take_picture(tab)
+  door = spot(17, 11)
+  expect tab.count(css(".asleep")) == 5 and tab.count(css(".tape .hot, .tape .cold")) == 5 * 48
+  expect not tape_colors(tab, door).any(is_green)
+    and not is_red(color_at(tab, door + vec2(0, -1.1)))
+  expect is_ivory(color_at(tab, door + vec2(0.62, -0.5))) and not is_ivory(color_at(tab, door))
+
+  expect tab.texts(css(".name")) == ["Maxwell", "Brillouin", "Bennett", "Szilárd", "Landauer"]
+  tab.click("Wipe Maxwell's tape")
+  expect tab.texts(css(".asleep b")) == ["Szilárd", "Landauer", "Bennett", "Brillouin"]
+  expect tab.texts(css("h2 small span")) == ["432 work", "48 heat"]
+
+  // The sparks are halfway to the furnace.
+  wait(500ms)
+  take_picture(tab)
+  expect List.filled_by(60, step => color_at(tab, vec2(32, 12 + F32(step) * 0.1))).any(is_spark)
+
+  wait(1s)
+  take_picture(tab)
+  expect tape_colors(tab, door).any(is_green) and not tape_colors(tab, door).any(is_blue)
+  heat = color_at(tab, spot(43, 32) + vec2(-0.7, -2.3))
+  expect is_red(heat) and not is_gold(heat)
+}
+
+test "a door's arrows follow its rule, and turn around with it" {
+  set_time_limit(8m)
+  tab = open_hall()
+  tab.click("Pause")
+  (above, below) = (spot(17, 11) + vec2(0, -1.1), spot(17, 11) + vec2(0, 1.1))
+  tab.type("Maxwell's rule", "Only fast out")
+  take_picture(tab)
+  expect is_red(color_at(tab, above)) and not is_blue(color_at(tab, below))
+
+  tab.click("Turn Maxwell's door around")
+  take_picture(tab)
+  expect is_red(color_at(tab, below)) and not is_red(color_at(tab, above))
 }

@@ -84,7 +84,7 @@ fn arrows(center: Vec2, outward: Vec2, rule: Rule) -> List<Stroke> {
   for way in Way.all {
     forward = if way == :outward { outward } else { -outward }
     for k, speed in Speed.all.filter(speed => rule.admits(speed, way)) {
-      tip = center + forward * (1.4 - F32(k) * 0.42)
+      tip = center + forward * (1.12 - F32(k) * 0.4)
       for side in [forward.perpendicular(), -forward.perpendicular()] {
         lines.push(Stroke {
           from: tip,

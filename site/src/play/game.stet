@@ -1,7 +1,8 @@
 // One game: a hall, and the time that has passed in it.
 import random { Rng }
-import ../rules/demon { Name }
+import ../rules/demon { Name, Rule }
 import ../rules/hall { Hall }
+import ../rules/plan { Door }
 import ./geometry
 import ./scene { Scene }
 import ./sky { Sky }
@@ -47,4 +48,24 @@ fn Game.wipe_a_full_tape(edit self) {
   })
 
   if @dice.choice(waiting) is some(name) { _ = @hall.wipe(name) }
+}
+
+// ## What the player can do
+
+// The demons that have doors.
+pub fn Game.keepers(self) -> List<Name> {
+  doors = @hall.plan.doors()
+  Name.all.filter(name => doors.any(((_, door)) => door.keeper == name))
+}
+
+// Returns false if the furnace has too little work to pay for it.
+pub fn Game.wipe(edit self, name: Name) -> Bool { @hall.wipe(name) }
+
+pub fn Game.instruct(edit self, name: Name, rule: Rule, wipes_when_full: Bool) {
+  @hall.instruct(name, rule, wipes_when_full)
+}
+
+pub fn Game.turn_door(edit self, name: Name) {
+  (cell, door) = @hall.plan.doors().first_where(((_, door)) => door.keeper == name) else return
+  _ = @hall.build(cell, :door(Door { keeper: name, outside: door.outside.reversed() }))
 }

@@ -1,0 +1,67 @@
+// The demons that have doors, each with its tape and its orders.
+import icons { Icon }
+import ../rules/demon { Name, Rule, Square, tape_length }
+import ./session
+
+pub view Roster() {
+  live keepers = session.current.keepers()
+
+  <section class="roster" aria-label="The demons">
+    <h2>"Demons"<small class="muted">"{@keepers.size} of {Name.all.size} have doors"</small></h2>
+    if @keepers.is_empty() {
+      <p>"Draw a room round the swan, and then put doors in its wall."</p>
+    }
+    <ul>
+      for name in @keepers { <Keeper name={name}/> }
+    </ul>
+  </section>
+}
+
+view Keeper(name: Name) {
+  keeper = session.current.hall.fixtures.demon(name)
+
+  <li class.asleep={keeper.is_full()}>
+    <b>{name.title}</b>
+    <select
+      aria-label="{name.title}'s rule"
+      value={keeper.rule}
+      on.change={session.instruct(name, value, keeper.wipes_when_full)}
+    >
+      for rule in Rule.all { <option value={rule.name}>{rule.title}</option> }
+    </select>
+    <button
+      class="ghost icon small"
+      aria-label="Turn {name.title}'s door around"
+      data-tip="Turn the door around"
+      on.click={session.turn_door(name)}
+    >
+      <Icon name={icons.arrow_left_right}/>
+    </button>
+    <button
+      class="ghost icon small"
+      aria-label="Wipe {name.title}'s tape whenever it's full"
+      data-tip="Wipe the tape whenever it's full"
+      aria-pressed={keeper.wipes_when_full}
+      on.click={session.instruct(name, keeper.rule, not keeper.wipes_when_full)}
+    >
+      <Icon name={icons.repeat}/>
+    </button>
+    <Tape squares={keeper.tape}/>
+    <button class="small wipe" aria-label="Wipe {name.title}'s tape" on.click={session.wipe(name)}>
+      "Wipe"
+    </button>
+  </li>
+}
+
+view Tape(squares: [Square]) {
+  <div class="tape" role="img" aria-label="{squares.size} of {tape_length} squares are used">
+    for index in 0..tape_length {
+      square = squares.get(index)
+      <i
+        class.hot={square?.speed == :fast}
+        class.cold={square?.speed == :slow}
+        class.refused={square?.was_admitted == false}
+      ></i>
+    }
+  </div>
+}

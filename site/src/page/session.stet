@@ -1,0 +1,41 @@
+// The game that's being played, and the clock that drives it. It's kept apart from the picture, so
+// that it outlasts a GPU that's lost.
+import widgets/toasts
+import ../play/game { Game, ticks_per_second }
+import ../rules/demon { Name, Rule }
+
+const hurried_pace = 4.0
+
+pub var current = Game.new(:icehouse, 1)
+pub var is_paused = false
+pub var is_hurried = false
+
+pub fn toggle_pause() { @is_paused = not @is_paused }
+
+pub fn toggle_hurry() { @is_hurried = not @is_hurried }
+
+// `moment` is how much of the latest tick has been shown. This runs the ticks that fall due in the
+// next `seconds`, and returns the moment that it then is.
+pub fn advance(moment: F64, seconds: F64) -> F64 {
+  if @is_paused { return moment }
+  var due =
+    moment + seconds * F64(ticks_per_second) * (if @is_hurried { hurried_pace } else { 1.0 })
+  while due > 1.0 {
+    @current.tick()
+    due -= 1.0
+  }
+
+  due
+}
+
+pub fn wipe(name: Name) {
+  if not @current.wipe(name) {
+    toasts.show("The furnace has too little work to wipe that tape.")
+  }
+}
+
+pub fn instruct(name: Name, rule: Rule, wipes_when_full: Bool) {
+  @current.instruct(name, rule, wipes_when_full)
+}
+
+pub fn turn_door(name: Name) { @current.turn_door(name) }

@@ -1,0 +1,75 @@
+// The canvas, and the labels that lie over it.
+import browser
+import gpu
+import graphics
+import shading { Vec2, vec2 }
+import ../draw/motion { Motion }
+import ../draw/picture
+import ../play/geometry
+import ./session
+import ./wording
+
+var screen: HTMLCanvasElement? = none
+var has_gpu: Bool? = none
+
+// A browser may take its GPU away, as after a long sleep, and then have none for a while.
+task find_gpu {
+  loop {
+    @has_gpu = await gpu.start()
+    if @has_gpu == true {
+      await gpu.lost()
+      @has_gpu = none
+    }
+
+    await sleep(2s)
+  }
+}
+
+task animate {
+  run while @has_gpu == true and @screen is some(canvas)
+
+  var last_frame = await Window.next_frame(), moment = 1.0, moving = Motion()
+  loop {
+    now = await Window.next_frame()
+
+    // A hidden tab gets no frames, so the gap is limited.
+    seconds = min(now - last_frame, 250.0) / 1000.0
+    last_frame = now
+    moment = session.advance(moment, seconds)
+    moving.follow(session.current.hall, F32(seconds))
+    graphics.resize_to_display(canvas)
+    picture.draw(canvas, session.current, moving, F32(moment))
+  }
+}
+
+pub view Stage() {
+  <div class="stage">
+    <div class="hall">
+      <canvas
+        role="img"
+        aria-label="A hall of fast red and slow blue particles, where demons guard an ice swan"
+        on.mount={@screen = element}
+      ></canvas>
+      if @has_gpu == false {
+        <p class="notice">"This page needs WebGPU."</p>
+      } else {
+        for reading in session.current.survey.readings() {
+          <Label at={geometry.center_of(reading.at)}>
+            <span class="reading">{wording.room_temperature(reading.degrees)}</span>
+          </Label>
+        }
+        for (cell, door) in session.current.hall.plan.doors() key cell {
+          <Label at={geometry.center_of(cell) + vec2(0, 3.05)}>
+            <span class="name">{door.keeper.title}</span>
+          </Label>
+        }
+      }
+    </div>
+  </div>
+}
+
+view Label(at: Vec2, children: view()) {
+  place = geometry.to_canvas(at) * 100
+
+  <div class="label" style.left="{F64(place.x)}%" style.top="{F64(place.y)}%">children()</div>
+}

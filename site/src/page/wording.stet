@@ -1,0 +1,20 @@
+// How the game's numbers are put into words.
+import ../play/sky
+
+pub fn degrees(amount: Int) -> Text {
+  if amount < 0 { "−{-amount}°" } else { "{amount}°" }
+}
+
+pub fn room_temperature(amount: Int?) -> Text { degrees(amount else return "empty") }
+
+// A number as a term of a sum.
+pub fn signed(amount: Int) -> Text {
+  "{if amount < 0 { "−" } else { "+" }} {amount.abs().with_commas()}"
+}
+
+pub fn time(ticks: Int) -> Text { "Day {sky.day_at(ticks)}, {sky.clock_at(ticks)}" }
+
+expect [-7, 0, 31].map(degrees) == ["−7°", "0°", "31°"]
+expect room_temperature(none) == "empty"
+expect [-1200, 5].map(signed) == ["− 1,200", "+ 5"]
+expect time(1500) == "Day 2, 12:00"
