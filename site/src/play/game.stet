@@ -1,8 +1,11 @@
 // One game: a hall, and the time that has passed in it.
 import random { Rng }
+import shading { Vec2 }
 import ../rules/demon { Name, Rule }
 import ../rules/hall { Hall }
+import ../rules/lattice { Cell, Heading, hops_between }
 import ../rules/plan { Door }
+import ./drafting
 import ./geometry
 import ./scene { Scene }
 import ./sky { Sky }
@@ -13,6 +16,8 @@ pub const ticks_per_second = 10
 
 // The furnace sees to one full tape at each stroke, so a door stands open while it waits its turn.
 const ticks_per_stroke = 6
+
+pub type DoorRefusal = no_wall | no_demon
 
 // `lasted` is the number of ticks for which there was any ice.
 pub type Game {
@@ -68,4 +73,40 @@ pub fn Game.instruct(edit self, name: Name, rule: Rule, wipes_when_full: Bool) {
 pub fn Game.turn_door(edit self, name: Name) {
   (cell, door) = @hall.plan.doors().first_where(((_, door)) => door.keeper == name) else return
   _ = @hall.build(cell, :door(Door { keeper: name, outside: door.outside.reversed() }))
+}
+
+// Walls go only on bare floor.
+pub fn Game.build_walls(edit self, cells: [Cell]) {
+  for cell in cells {
+    if @hall.plan.at(cell) == :floor { _ = @hall.build(cell, :wall) }
+  }
+
+  @survey.find_rooms(@hall.plan)
+}
+
+// Only walls and doors can be torn down.
+pub fn Game.tear_down(edit self, cells: [Cell]) {
+  doomed = cells.filter(cell => @hall.plan.at(cell) is :wall | :door(_))
+  for cell in doomed { _ = @hall.build(cell, :floor) }
+  if not doomed.is_empty() { @survey.find_rooms(@hall.plan) }
+}
+
+// Puts a door in the wall near a place, and gives it to the first demon who has none.
+pub fn Game.add_door(edit self, at: Vec2) {
+  cell = drafting.door_site(@hall.plan, at) else fail DoorRefusal.no_wall
+  keeper = Name.all.first_where(name => not @keepers().has(name)) else fail DoorRefusal.no_demon
+  outside = Heading.all
+      .filter(heading => @hall.plan.is_passage(cell, heading))
+      .max_by(heading => @outwardness(lattice.neighbor(cell, heading) else cell))
+    else fail DoorRefusal.no_wall
+  _ = @hall.build(cell, :door(Door { keeper, outside }))
+  @survey.find_rooms(@hall.plan)
+}
+
+// A new door faces out of the swan's room, or else out of the smaller of its two rooms. If both of
+// its sides are in one room, it faces away from the swan.
+fn Game.outwardness(self, cell: Cell) -> (Bool, Int, Int) {
+  cells = @survey.room_of(cell)?.cells else []
+  has_swan = cells.any(other => hops_between(other, @scene.swan) <= scene.plinth_radius + 1)
+  (not has_swan, cells.size, hops_between(cell, @scene.swan))
 }

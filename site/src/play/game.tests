@@ -1,4 +1,4 @@
-import ../rules/lattice
+import ../rules/demon { Way }
 
 fn run(edit played: Game, ticks: Int) {
   for _ in 0..ticks { played.tick() }
@@ -14,7 +14,7 @@ test "the icehouse keeps its swan through the first day, and its books balance" 
 
 test "with no walls, the swan melts on the first day" {
   var played = Game.new(:icehouse, 1)
-  for cell in lattice.ring(played.scene.swan, 10) { _ = played.hall.build(cell, :floor) }
+  played.tear_down(lattice.ring(played.scene.swan, 10))
   run(edit played, 1000)
   expect played.hall.fixtures.ice.is_gone() and 300 < played.lasted < 1000
 }
@@ -25,4 +25,59 @@ test "the furnace wipes only the tapes that it's asked to" {
   run(edit played, 300)
   expect played.hall.fixtures.demon(:maxwell).decisions == 48
   expect played.hall.fixtures.demon(:szilard).decisions > 96
+}
+
+fn cell_at(column: Int, row: Int) -> Cell { row * lattice.columns + column }
+
+// Adds a door in a wall that runs from left to right, and tells which way up through it is.
+fn way_up_through_new_door(edit played: Game, cell: Cell) -> Way {
+  played.add_door(geometry.center_of(cell))
+  :door(door) = played.hall.plan.at(cell) else panic("there's no door")
+  expect door.way_of(:north_east) == door.way_of(:north_west)
+  door.way_of(:north_east)
+}
+
+test "a new door faces out of the swan's room, or else out of the smaller one" {
+  var played = Game.new(:icehouse, 1)
+  expect way_up_through_new_door(edit played, cell_at(21, 11)) == :outward
+  expect way_up_through_new_door(edit played, cell_at(21, 31)) == :inward
+
+  played.build_walls(lattice.ring(played.scene.furnace, 6))
+  expect way_up_through_new_door(edit played, cell_at(43, 26)) == :outward
+  expect played.add_door(geometry.center_of(cell_at(43, 38))) fails DoorRefusal.no_demon
+  expect played.add_door(geometry.center_of(cell_at(5, 38))) fails DoorRefusal.no_wall
+}
+
+test "tearing down a door and building it again doesn't wipe its tape" {
+  var played = Game.new(:icehouse, 1)
+  run(edit played, 30)
+  tape = copy played.hall.fixtures.demon(:maxwell).tape
+  played.tear_down([cell_at(17, 11)])
+  expect not played.keepers().has(:maxwell)
+
+  played.add_door(geometry.center_of(cell_at(20, 11)))
+  expect played.keepers().has(:maxwell)
+  expect played.hall.fixtures.demon(:maxwell).tape == tape and tape.size > 5
+}
+
+test "no amount of building touches the frame, the plinth or the furnace" (
+  strokes: List<(Cell, Cell, Bool)>,
+) {
+  var played = Game.new(:icehouse, 1)
+  before = copy played.hall.plan
+  for (from, to, builds) in strokes[..min(strokes.size, 4)] {
+    if builds {
+      played.build_walls(drafting.line(from, to))
+    } else {
+      played.tear_down(drafting.line(from, to))
+    }
+
+    played.tick()
+  }
+
+  for cell in lattice.cells_where(
+    cell => before.at(cell) is :frame | :window | :plinth | :furnace
+  ) {
+    expect played.hall.plan.at(cell) == before.at(cell)
+  }
 }
