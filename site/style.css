@@ -29,8 +29,9 @@ main { display: grid; grid-template-columns: minmax(0, 1fr) 22rem; height: 100dv
 /* The canvas has the shape of the view in geometry.stet, and is as large as fits. */
 .stage { flex: 1; display: grid; place-items: center; min-height: 0; container-type: size; }
 .hall { position: relative; width: min(100cqw, 100cqh * 54 / 38); aspect-ratio: 54 / 38; container-type: inline-size; }
-canvas { position: absolute; width: 100%; height: 100%; border-radius: 0.5rem; touch-action: none; }
+canvas { position: absolute; width: 100%; height: 100%; border-radius: 0.5rem; cursor: crosshair; touch-action: none; }
 
+.hint { margin: 0; text-align: center; color: var(--muted-foreground); }
 .label { position: absolute; translate: -50% -50%; white-space: nowrap; pointer-events: none; user-select: none; }
 .reading { padding: 0.15em 0.55em; border-radius: 1em; font-size: max(1.7cqw, 10px); font-weight: 600; font-variant-numeric: tabular-nums; background: #07060cb0; }
 .name { padding: 0.1em 0.5em; border-radius: 1em; font-size: max(1.05cqw, 7px); color: #8fe6a5; background: #07060cb0; }

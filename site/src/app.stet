@@ -1,18 +1,18 @@
 // The page: the hall, with its controls above it and its readings at the side.
-import icons { Icon }
 import widgets/toasts
 import widgets/tooltips
 import ./page/gauges
+import ./page/hand
 import ./page/roster
-import ./page/session
 import ./page/stage
-import ./page/wording
+import ./page/toolbar
 
 view Page() {
   <main class="dark">
     <div class="table">
-      <div class="toolbar"><Clock/></div>
+      <div class="toolbar"><toolbar.Tools/><toolbar.Clock/></div>
       <stage.Stage/>
+      <p class="hint">{hand.tool.hint}</p>
     </div>
     <aside>
       <header>
@@ -31,28 +31,4 @@ view Page() {
     <toasts.ToastList/>
     <tooltips.Tooltips/>
   </main>
-}
-
-view Clock() {
-  <div class="clock">
-    <time>{wording.time(session.current.ticks)}</time>
-    <div class="segmented" role="group" aria-label="Time">
-      <button
-        aria-label="Pause"
-        data-tip="Pause"
-        aria-pressed={session.is_paused}
-        on.click={session.toggle_pause()}
-      >
-        <Icon name={icons.pause}/>
-      </button>
-      <button
-        aria-label="Hurry"
-        data-tip="Hurry"
-        aria-pressed={session.is_hurried}
-        on.click={session.toggle_hurry()}
-      >
-        <Icon name={icons.fast_forward}/>
-      </button>
-    </div>
-  </div>
 }

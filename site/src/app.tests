@@ -42,6 +42,20 @@ fn pixels_to(tab: BrowserTab, at: Vec2) -> (F64, F64) {
   (F64(uv.x) * box.width, F64(uv.y) * box.height)
 }
 
+fn point_at(tab: BrowserTab, at: Vec2) {
+  (x, y) = pixels_to(tab, at)
+  tab.point_at(css("canvas"), x, y)
+}
+
+fn drag(tab: BrowserTab, from: Vec2, to: Vec2) {
+  point_at(tab, from)
+  tab.pointer_down()
+  point_at(tab, to)
+  tab.pointer_up()
+}
+
+fn press(tab: BrowserTab, at: Vec2) { drag(tab, at, at) }
+
 fn color_at(tab: BrowserTab, at: Vec2) -> TestColor {
   (x, y) = pixels_to(tab, at)
   tab.color_at(css("canvas"), x, y)
@@ -242,4 +256,56 @@ test "a door's arrows follow its rule, and turn around with it" {
   tab.click("Turn Maxwell's door around")
   take_picture(tab)
   expect is_red(color_at(tab, below)) and not is_red(color_at(tab, above))
+}
+
+test "a drag sketches a room and then builds it, and the eraser opens it again" {
+  set_time_limit(8m)
+  tab = open_hall()
+  tab.click("Pause")
+  point_at(tab, spot(31, 35))
+  tab.pointer_down()
+  point_at(tab, spot(35, 35))
+  take_picture(tab)
+  expect is_ivory(color_at(tab, spot(27, 35))) and tab.count(css(".reading")) == 3
+
+  tab.pointer_up()
+  tab.click("Erase")
+  take_picture(tab)
+  expect is_brass(color_at(tab, spot(27, 35))) and tab.count(css(".reading")) == 4
+
+  drag(tab, spot(31, 35), spot(24, 35))
+  take_picture(tab)
+  expect not is_brass(color_at(tab, spot(27, 35))) and tab.count(css(".reading")) == 3
+}
+
+test "a wall across the hall takes doors, until the demons run out" {
+  set_time_limit(8m)
+  tab = open_hall()
+  tab.click("Pause")
+  tab.click("Wall")
+  drag(tab, spot(0, 38), spot(52, 38))
+  expect tab.count(css(".reading")) == 4
+
+  tab.click("Door")
+  expect tab.is_visible("Press a wall to put a door in it. Press a door to wipe its tape.")
+  press(tab, spot(4, 4))
+  expect tab.is_visible("A door needs a wall with floor on both sides, away from other doors.")
+  for column in [25, 29, 33] { press(tab, spot(column, 38)) }
+  expect tab.texts(css(".roster b"))[5..] == ["Boltzmann", "Loschmidt", "Kelvin"]
+  press(tab, spot(37, 38))
+  expect tab.is_visible("All eight demons have doors. Erase one to free its demon.")
+  expect tab.is_visible("8 of 8 have doors")
+}
+
+test "pressing a door wipes its tape, and builds nothing" {
+  set_time_limit(8m)
+  tab = open_hall()
+  wait(3s)
+  tab.click("Pause")
+  maxwells_squares = css(".roster li:first-child .tape :is(.hot, .cold)")
+  written = tab.count(maxwells_squares)
+  press(tab, spot(18, 11))
+  expect written > 5 and tab.count(maxwells_squares) == 0
+  expect tab.is_visible("2,400 particles · {written} squares wiped")
+  expect tab.count(css(".reading")) == 3
 }

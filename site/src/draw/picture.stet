@@ -13,17 +13,19 @@ import ./gas
 import ./hearth
 import ./light
 import ./motion { Motion }
+import ./sketch { Sketch }
 import ./sparks
 import ./swan
 import ./walls
 
 // `moment` is how much of the latest tick has been shown, from 0.0 to 1.0.
-pub fn draw(canvas: HTMLCanvasElement, shown: Game, moving: Motion, moment: F32) {
+pub fn draw(canvas: HTMLCanvasElement, shown: Game, moving: Motion, moment: F32, preview: Sketch?) {
   var frame = Frame.new(canvas)
   pixel_size = geometry.view.size.y / F32(frame.height)
   scene = frame.render_to_texture(frame.width, frame.height, colors.night.opaque(), (edit pass) => {
     pass.camera = geometry.view
     draw_hall(edit pass, shown, moving, moment, pixel_size)
+    if preview is some(marks) { sketch.draw(edit pass, marks, pixel_size) }
   })
 
   film.develop(frame, scene)

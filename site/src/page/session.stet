@@ -1,8 +1,10 @@
 // The game that's being played, and the clock that drives it. It's kept apart from the picture, so
 // that it outlasts a GPU that's lost.
+import shading { Vec2 }
 import widgets/toasts
 import ../play/game { Game, ticks_per_second }
 import ../rules/demon { Name, Rule }
+import ../rules/lattice { Cell }
 
 const hurried_pace = 4.0
 
@@ -39,3 +41,16 @@ pub fn instruct(name: Name, rule: Rule, wipes_when_full: Bool) {
 }
 
 pub fn turn_door(name: Name) { @current.turn_door(name) }
+
+pub fn build_walls(cells: [Cell]) { @current.build_walls(cells) }
+
+pub fn tear_down(cells: [Cell]) { @current.tear_down(cells) }
+
+pub fn add_door(at: Vec2) {
+  @current.add_door(at) catch refusal {
+    toasts.show(match refusal {
+      :no_wall => "A door needs a wall with floor on both sides, away from other doors."
+      :no_demon => "All eight demons have doors. Erase one to free its demon."
+    })
+  }
+}

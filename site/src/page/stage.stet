@@ -6,6 +6,7 @@ import shading { Vec2, vec2 }
 import ../draw/motion { Motion }
 import ../draw/picture
 import ../play/geometry
+import ./hand
 import ./session
 import ./wording
 
@@ -38,7 +39,7 @@ task animate {
     moment = session.advance(moment, seconds)
     moving.follow(session.current.hall, F32(seconds))
     graphics.resize_to_display(canvas)
-    picture.draw(canvas, session.current, moving, F32(moment))
+    picture.draw(canvas, session.current, moving, F32(moment), hand.preview())
   }
 }
 
@@ -49,6 +50,11 @@ pub view Stage() {
         role="img"
         aria-label="A hall of fast red and slow blue particles, where demons guard an ice swan"
         on.mount={@screen = element}
+        on.pointerdown={hand.press(event)}
+        on.pointermove={hand.move(event)}
+        on.pointerup={hand.release(event)}
+        on.pointercancel={hand.withdraw()}
+        on.pointerleave={hand.withdraw()}
       ></canvas>
       if @has_gpu == false {
         <p class="notice">"This page needs WebGPU."</p>

@@ -36,7 +36,9 @@ pub fn Survey.new(of: Hall) -> Survey {
 pub fn Survey.find_rooms(edit self, floor: Plan) { @rooms = rooms.of_plan(floor) }
 
 // The room that a cell of floor is in.
-pub fn Survey.room_of(self, cell: Cell) -> read Room? { @rooms.first_where(room => room.cells.has(cell)) }
+pub fn Survey.room_of(self, cell: Cell) -> read Room? {
+  @rooms.first_where(room => room.cells.has(cell))
+}
 
 // Call this at each tick.
 pub fn Survey.update(edit self, of: Hall) {

@@ -1,0 +1,90 @@
+// The tool in the player's hand, and what the pointer does with it.
+import shading { Vec2, vec2 }
+import ../draw/doors { tape_radius }
+import ../draw/sketch { Sketch }
+import ../play/drafting
+import ../play/geometry { cell_near, center_of }
+import ../rules/demon { Name }
+import ../rules/lattice { Cell }
+import ./session
+
+pub table Tool | title: Str | hint: Str {
+  room         | "Room"     | "Drag from the middle of a new room outward. Press a door to wipe its tape."
+  wall         | "Wall"     | "Drag to build a straight wall. Neither gas nor heat gets through it."
+  door         | "Door"     | "Press a wall to put a door in it. Press a door to wipe its tape."
+  erase        | "Erase"    | "Rub out walls and doors. A demon who loses its door keeps its tape."
+}
+
+pub var tool = Tool.room
+
+// Where the pointer is on the floor, and where it was pressed if it's being dragged.
+var pointer: Vec2? = none
+var anchor: Vec2? = none
+
+pub fn choose(chosen: Tool) { (@tool, @anchor) = (chosen, none) }
+
+pub fn press(event: PointerEvent) {
+  if event.button != 0 { return }
+  at = place_of(event)
+  @pointer = at
+  if door_under(at) is some((_, keeper)) { return session.wipe(keeper) }
+
+  @anchor = at
+  if @tool == :erase { erase(at, at) }
+}
+
+pub fn move(event: PointerEvent) {
+  at = place_of(event)
+  if @tool == :erase and @anchor is not none { erase(@pointer else at, at) }
+  @pointer = at
+}
+
+pub fn release(event: PointerEvent) {
+  (from, to) = (@anchor.take() else return, place_of(event))
+  match @tool {
+    :room | :wall => session.build_walls(walls_between(from, to))
+    :door => session.add_door(to)
+    :erase => {}
+  }
+}
+
+pub fn withdraw() { (@pointer, @anchor) = (none, none) }
+
+// What letting go would do now, or else what a press would.
+pub fn preview() -> Sketch? {
+  at = try @pointer
+  if @anchor is none and door_under(at) is some((cell, _)) {
+    return :ring(center_of(cell), tape_radius + 0.5)
+  }
+
+  match @tool {
+    :room | :wall => :walls(walls_between(@anchor else at, at), is_firm: @anchor is not none)
+    :door => :ring(center_of(try drafting.door_site(session.current.hall.plan, at)), tape_radius)
+    :erase => :ring(center_of(cell_near(at)), 1.5)
+  }
+}
+
+fn place_of(event: PointerEvent) -> Vec2 {
+  geometry.from_canvas(
+    vec2(F32(event.x / max(event.width, 1.0)), F32(event.y / max(event.height, 1.0)))
+  )
+}
+
+// The door whose tape a press here would wipe. A wall or the eraser has to be able to reach a door.
+fn door_under(at: Vec2) -> (Cell, Name)? {
+  if @tool is :wall | :erase { return none }
+  (cell, door) =
+    try session.current.hall.plan.doors().min_by(((cell, _)) => (center_of(cell) - at).length())
+  if (center_of(cell) - at).length() <= tape_radius + 0.7 { (cell, door.keeper) } else { none }
+}
+
+fn walls_between(from: Vec2, to: Vec2) -> List<Cell> {
+  if @tool == :wall { return drafting.line(cell_near(from), cell_near(to)) }
+  drafting.room(session.current.scene, cell_near(from), cell_near(to))
+}
+
+fn erase(from: Vec2, to: Vec2) {
+  session.tear_down(
+    drafting.line(cell_near(from), cell_near(to)).flat_map(cell => lattice.disc(cell, 1))
+  )
+}

@@ -1,0 +1,46 @@
+// The tools and the clock, above the hall.
+import icons { Icon }
+import ./hand { Tool }
+import ./session
+import ./wording
+
+table icon_of(tool: Tool) -> icons.Drawing {
+  :room  => icons.hexagon
+  :wall  => icons.slash
+  :door  => icons.door_open
+  :erase => icons.eraser
+}
+
+pub view Tools() {
+  <div class="segmented" role="group" aria-label="Tools">
+    for tool in Tool.all {
+      <button aria-pressed={hand.tool == tool} on.click={hand.choose(tool)}>
+        <Icon name={icon_of(tool)}/>{tool.title}
+      </button>
+    }
+  </div>
+}
+
+pub view Clock() {
+  <div class="clock">
+    <time>{wording.time(session.current.ticks)}</time>
+    <div class="segmented" role="group" aria-label="Time">
+      <button
+        aria-label="Pause"
+        data-tip="Pause"
+        aria-pressed={session.is_paused}
+        on.click={session.toggle_pause()}
+      >
+        <Icon name={icons.pause}/>
+      </button>
+      <button
+        aria-label="Hurry"
+        data-tip="Hurry"
+        aria-pressed={session.is_hurried}
+        on.click={session.toggle_hurry()}
+      >
+        <Icon name={icons.fast_forward}/>
+      </button>
+    </div>
+  </div>
+}
