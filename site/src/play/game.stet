@@ -4,7 +4,7 @@ import shading { Vec2 }
 import ../rules/demon { Name, Rule }
 import ../rules/hall { Hall }
 import ../rules/lattice { Cell, Heading, hops_between }
-import ../rules/plan { Door }
+import ../rules/plan { Door, Plan }
 import ./drafting
 import ./geometry
 import ./scene { Scene }
@@ -29,15 +29,30 @@ pub type Game {
   dice: Rng,
 }
 
-pub fn Game.new(scene: Scene, seed: Int) -> Game {
+pub fn Game.new(scene: Scene, seed: Int) -> Game { Game.on_plan(scene, scene.plan(), seed) }
+
+// A new swan and new gas, with this game's walls, doors and orders.
+pub fn Game.again(self, seed: Int) -> Game {
+  var next = Game.on_plan(@scene, @hall.plan, seed)
+  for name in Name.all {
+    keeper = @hall.fixtures.demon(name)
+    next.instruct(name, keeper.rule, keeper.wipes_when_full)
+  }
+
+  next
+}
+
+fn Game.on_plan(scene: Scene, floor: Plan, seed: Int) -> Game {
   var dice = random.new(seed)
-  opening = scene.hall(edit dice)
+  opening = scene.hall(floor, edit dice)
   Game { scene, survey: Survey.new(opening), hall: opening, dice }
 }
 
+pub fn Game.is_over(self) -> Bool { @hall.fixtures.ice.is_gone() }
+
 pub fn Game.tick(edit self) {
   @ticks += 1
-  if not @hall.fixtures.ice.is_gone() { @lasted = @ticks }
+  if not @is_over() { @lasted = @ticks }
   weather.blow(edit @hall, Sky.at(@ticks), geometry.center_of(@scene.swan), edit @dice)
   @hall.wind_furnace(@scene.work_per_tick)
   if @ticks % ticks_per_stroke == 0 { @wipe_a_full_tape() }

@@ -81,3 +81,28 @@ test "no amount of building touches the frame, the plinth or the furnace" (
     expect played.hall.plan.at(cell) == before.at(cell)
   }
 }
+
+test "another try keeps the walls and the orders, and starts all else afresh" {
+  var played = Game.new(:bare, 1)
+  played.build_walls(lattice.ring(played.scene.swan, 8))
+  played.add_door(geometry.center_of(played.scene.swan - 8 * lattice.columns))
+  played.instruct(:maxwell, :pump, wipes_when_full: false)
+  run(edit played, 100)
+
+  next = played.again(2)
+  keeper = next.hall.fixtures.demon(:maxwell)
+  expect next.hall.plan == played.hall.plan and next.ticks == 0
+  expect (keeper.rule, keeper.wipes_when_full, keeper.decisions) == (:pump, false, 0)
+}
+
+test "the doors that a scene comes with keep more of the swan than plain walls would" {
+  set_time_limit(2m)
+  var guarded = Game.new(each(Scene.icehouse, Scene.divided, Scene.nested), 1)
+  var sealed = guarded.again(1)
+  sites = sealed.hall.plan.doors().map(((cell, _)) => cell)
+  sealed.tear_down(sites)
+  sealed.build_walls(sites)
+  run(edit guarded, 2000)
+  run(edit sealed, 2000)
+  expect guarded.hall.fixtures.ice.percent_left() > sealed.hall.fixtures.ice.percent_left() + 25
+}

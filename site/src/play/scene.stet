@@ -11,44 +11,86 @@ pub const plinth_radius = 4
 pub const furnace_radius = 3
 const particle_count = 2400
 
-pub table Scene | title: Str     | swan: Cell | furnace: Cell | work_per_tick: u8 {
-  icehouse      | "The icehouse" | at(17, 21) | at(43, 32)    | 3
+pub table Scene | title: Str       | swan: Cell | furnace: Cell | work_per_tick: u8 {
+  icehouse      | "The icehouse"   | at(17, 21) | at(43, 32)    | 4
+  divided       | "Maxwell's box"  | at(10, 15) | at(43, 30)    | 5
+  nested        | "Rooms in rooms" | at(21, 21) | at(45, 21)    | 4
+  bare          | "The bare hall"  | at(22, 21) | at(36, 21)    | 4
 }
 
 // A hexagon of wall, and how warm the gas in it is at first.
 data Room { center: Cell, radius: Int, degrees: Degrees }
 
+// `degrees` is for the gas that's in none of the rooms. Each door comes with its way out.
 data Layout {
   degrees: Degrees,
-  rooms: List<Room>,
-  doors: List<(Cell, Heading)>,
-  windows: List<Cell>,
+  rooms: List<Room> = [],
+  walls: List<Cell> = [],
+  doors: List<(Cell, Heading)> = [],
+  first_window_column: Int = 0,
 }
 
 fn at(column: Int, row: Int) -> Cell { row * columns + column }
 
 fn Scene.layout(self) -> Layout {
   match self {
-    :icehouse => Layout {
-      degrees: 20,
-      rooms: [
-        Room { center: @swan, radius: 10, degrees: -14 },
-        Room { center: at(40, 11), radius: 6, degrees: 62 },
-      ],
-      doors: [
-        (at(17, 11), :north_east),
-        (at(25, 26), :south_east),
-        (at(17, 31), :south_west),
-        (at(10, 16), :north_west),
-        (at(36, 14), :north_east),
-      ],
-      windows: windows_between(0, columns),
-    }
+    :icehouse => icehouse(@swan)
+    :divided => divided()
+    :nested => nested(@swan)
+    :bare => Layout { degrees: -10 }
   }
 }
 
-// The windows that lie between two columns. The frame has three along each side.
-fn windows_between(first: Int, last: Int) -> List<Cell> {
+// A cold room, and a hot one whose door faces in.
+fn icehouse(swan: Cell) -> Layout {
+  Layout {
+    degrees: 20,
+    rooms: [
+      Room { center: swan, radius: 10, degrees: -14 },
+      Room { center: at(40, 11), radius: 6, degrees: 62 },
+    ],
+    doors: [
+      (at(17, 11), :north_east),
+      (at(25, 26), :south_east),
+      (at(17, 31), :south_west),
+      (at(10, 16), :north_west),
+      (at(36, 14), :north_east),
+    ],
+  }
+}
+
+// The thought experiment itself: one wall, with the same gas on both sides of it.
+fn divided() -> Layout {
+  wall = List.filled_by(lattice.rows - 2, k => at(27 - k / 2, k + 1))
+  Layout {
+    degrees: 8,
+    walls: wall,
+    doors: List.filled_by(8, k => (wall[2 + 5 * k], Heading.east)),
+    first_window_column: 30,
+  }
+}
+
+// The inner doors pass heat to the outer ones.
+fn nested(swan: Cell) -> Layout {
+  Layout {
+    degrees: 20,
+    rooms: [
+      Room { center: swan, radius: 8, degrees: -18 },
+      Room { center: swan, radius: 15, degrees: 0 },
+    ],
+    doors: [
+      (at(21, 13), :north_east),
+      (at(27, 25), :south_east),
+      (at(15, 25), :south_west),
+      (at(33, 14), :north_east),
+      (at(21, 36), :south_east),
+      (at(10, 14), :north_west),
+    ],
+  }
+}
+
+// The frame has three windows along each side, but none before this column.
+fn windows_from(first_column: Int) -> List<Cell> {
   lattice.cells_where(cell => {
     (column, row) = (lattice.column_of(cell), lattice.row_of(cell))
     is_glazed = if row == 0 or row == lattice.rows - 1 {
@@ -57,13 +99,14 @@ fn windows_between(first: Int, last: Int) -> List<Cell> {
       2 <= row % 14 <= 12
     }
 
-    lattice.is_on_edge(cell) and is_glazed and first <= column <= last
+    lattice.is_on_edge(cell) and is_glazed and column >= first_column
   })
 }
 
-pub fn Scene.hall(self, edit dice: Rng) -> Hall {
+pub fn Scene.plan(self) -> Plan {
   layout = @layout()
   var floor = Plan()
+  lay(edit floor, layout.walls, :wall)
   for room in layout.rooms {
     lay(edit floor, lattice.ring(room.center, room.radius), :wall)
   }
@@ -72,10 +115,15 @@ pub fn Scene.hall(self, edit dice: Rng) -> Hall {
     floor.set(cell, :door(Door { keeper: Name.all[k], outside }))
   }
 
-  lay(edit floor, layout.windows, :window)
+  lay(edit floor, windows_from(layout.first_window_column), :window)
   lay(edit floor, lattice.disc(@swan, plinth_radius), :plinth)
   lay(edit floor, lattice.disc(@furnace, furnace_radius), :furnace)
-  Hall.new(floor, layout.scatter_gas(floor, edit dice))
+  floor
+}
+
+// Fills a plan with this scene's gas. It may be one that the player has changed.
+pub fn Scene.hall(self, floor: Plan, edit dice: Rng) -> Hall {
+  Hall.new(floor, @layout().scatter_gas(floor, edit dice))
 }
 
 fn lay(edit floor: Plan, cells: [Cell], tile: Tile) {

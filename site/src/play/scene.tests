@@ -1,8 +1,13 @@
+import ./rooms
+
 test "every door stands in a wall, and leads from floor to floor" {
-  var dice = random.new(1)
-  floor = each(Scene.all).hall(edit dice).plan
+  floor = each(Scene.all).plan()
   for (cell, door) in floor.doors() {
     expect floor.is_passage(cell, door.outside)
     expect Heading.all.count(heading => floor.ahead(cell, heading) == :wall) == 2
   }
+}
+
+test "each scene's walls close off the rooms that they're meant to" {
+  expect Scene.all.map(scene => rooms.of_plan(scene.plan()).size) == [3, 2, 3, 1]
 }
