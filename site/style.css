@@ -22,6 +22,7 @@ main { display: grid; grid-template-columns: minmax(0, 1fr) 22rem; height: 100dv
 
 .table { display: flex; flex-direction: column; gap: 0.5rem; min-height: 0; padding: 0.75rem; }
 .toolbar, .clock { display: flex; flex-wrap: wrap; align-items: center; gap: 0.5rem 0.75rem; }
+.scenes { display: flex; gap: 0.25rem; }
 .clock { margin-inline-start: auto; }
 .clock time { font: 1.15rem var(--font-heading); font-variant-numeric: lining-nums tabular-nums; }
 .segmented [aria-pressed="true"] { color: var(--work); }
@@ -36,6 +37,8 @@ canvas { position: absolute; width: 100%; height: 100%; border-radius: 0.5rem; c
 .reading { padding: 0.15em 0.55em; border-radius: 1em; font-size: max(1.7cqw, 10px); font-weight: 600; font-variant-numeric: tabular-nums; background: #07060cb0; }
 .name { padding: 0.1em 0.5em; border-radius: 1em; font-size: max(1.05cqw, 7px); color: #8fe6a5; background: #07060cb0; }
 .notice { position: absolute; top: 50%; left: 50%; translate: -50% -50%; padding: 1.25rem 1.75rem; border: 1px solid var(--line); border-radius: 0.75rem; text-align: center; background: #100e19ee; }
+.ending { top: 4%; translate: -50% 0; display: flex; flex-wrap: wrap; align-items: center; justify-content: center; gap: 0.5rem 1rem; width: max-content; max-width: 94%; padding: 0.6rem 1rem; }
+.ending p { margin: 0; font: 1.15rem var(--font-heading); }
 
 /* The readings */
 
@@ -47,6 +50,7 @@ aside p, dt { color: var(--muted-foreground); }
 
 .figures { display: grid; grid-template-columns: repeat(3, 1fr); }
 .figures dd { margin: 0; font-size: 1.7rem; font-weight: 600; line-height: 1.2; }
+.record { margin: 0.25rem 0 0; font-size: 0.85rem; }
 .gauge { display: flex; justify-content: space-between; height: 0.6rem; overflow: hidden; border-radius: 0.3rem; background: var(--line); }
 .gauge div { background: currentColor; }
 .books { margin-top: auto; font-size: 0.75rem; }

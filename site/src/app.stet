@@ -10,7 +10,7 @@ import ./page/toolbar
 view Page() {
   <main class="dark">
     <div class="table">
-      <div class="toolbar"><toolbar.Tools/><toolbar.Clock/></div>
+      <div class="toolbar"><toolbar.Tools/><toolbar.Scenes/><toolbar.Clock/></div>
       <stage.Stage/>
       <p class="hint">{hand.tool.hint}</p>
     </div>

@@ -309,3 +309,40 @@ test "pressing a door wipes its tape, and builds nothing" {
   expect tab.is_visible("2,400 particles · {written} squares wiped")
   expect tab.count(css(".reading")) == 3
 }
+
+test "a swan in the bare hall melts to a puddle, and the record outlasts a reload" {
+  set_time_limit(8m)
+  tab = open_hall()
+  tab.type("Scene", "The bare hall")
+  expect tab.is_visible("Draw a room round the swan, and then put doors in its wall.")
+  expect tab.count(css(".record, .ending")) == 0
+
+  var twin = Game.new(:bare, 2)
+  while not twin.is_over() { twin.tick() }
+  tab.click("Hurry")
+  let_pass(tab, 100ms * (twin.lasted / 4 + 20))
+  tab.click("Pause")
+  take_picture(tab)
+  puddle = color_at(tab, spot(22, 21) + vec2(-1.6, 1.7))
+  expect not is_ice(puddle) and puddle.b > 90
+  expect tab.is_visible("The swan lasted until {wording.time(twin.lasted)}.")
+  expect tab.texts(css("dd"))[..2] == ["0%", "gone"]
+
+  tab.click("Carve another")
+  take_picture(tab)
+  expect is_ice(color_at(tab, spot(22, 21) + vec2(-1.6, 1.7))) and tab.count(css(".ending")) == 0
+
+  tab.reload()
+  expect tab.count(css(".record")) == 0
+  tab.type("Scene", "The bare hall")
+  expect tab.is_visible("Your best here: {wording.time(twin.lasted)}")
+}
+
+test "starting over brings back the scene's own walls" {
+  set_time_limit(8m)
+  tab = open_hall()
+  press(tab, spot(31, 35))
+  expect tab.count(css(".reading")) == 4
+  tab.click("Start over")
+  expect tab.count(css(".reading")) == 3
+}

@@ -25,6 +25,9 @@ pub view Swan() {
         <dt>"Outdoors"</dt><dd>{wording.degrees(Sky.at(session.current.ticks).outdoors())}</dd>
       </div>
     </dl>
+    if session.record is some(ticks) {
+      <p class="record">"Your best here: {wording.time(ticks)}"</p>
+    }
   </section>
 }
 

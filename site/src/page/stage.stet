@@ -28,6 +28,7 @@ task find_gpu {
 
 task animate {
   run while @has_gpu == true and @screen is some(canvas)
+  restart on session.game_number
 
   var last_frame = await Window.next_frame(), moment = 1.0, moving = Motion()
   loop {
@@ -69,8 +70,17 @@ pub view Stage() {
             <span class="name">{door.keeper.title}</span>
           </Label>
         }
+        if session.current.is_over() { <Ending/> }
       }
     </div>
+  </div>
+}
+
+// The gas goes on after the swan has gone, so this leaves most of the hall in sight.
+view Ending() {
+  <div class="notice ending" role="status">
+    <p>"The swan lasted until {wording.time(session.current.lasted)}."</p>
+    <button class="primary" on.click={session.try_again()}>"Carve another"</button>
   </div>
 }
 

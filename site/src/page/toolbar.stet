@@ -1,5 +1,6 @@
 // The tools and the clock, above the hall.
 import icons { Icon }
+import ../play/scene { Scene }
 import ./hand { Tool }
 import ./session
 import ./wording
@@ -18,6 +19,22 @@ pub view Tools() {
         <Icon name={icon_of(tool)}/>{tool.title}
       </button>
     }
+  </div>
+}
+
+pub view Scenes() {
+  <div class="scenes">
+    <select aria-label="Scene" value={session.current.scene} on.change={session.begin(value)}>
+      for scene in Scene.all { <option value={scene.name}>{scene.title}</option> }
+    </select>
+    <button
+      class="ghost icon"
+      aria-label="Start over"
+      data-tip="Start this scene over"
+      on.click={session.begin(session.current.scene)}
+    >
+      <Icon name={icons.rotate_ccw}/>
+    </button>
   </div>
 }
 
