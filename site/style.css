@@ -76,5 +76,9 @@ aside p, dt { color: var(--muted-foreground); }
   main { display: block; height: auto; }
   .table { padding: 0.5rem; }
   .stage { flex: none; aspect-ratio: 54 / 38; }
+  .toolbar, .clock { column-gap: 0.35rem; }
+  .toolbar > .segmented { width: 100%; }
+  .toolbar > .segmented button { flex: 1; padding-inline: 0.25rem; }
+  .clock time { font-size: 0.9rem; }
   aside { border: 0; }
 }

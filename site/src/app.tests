@@ -346,3 +346,10 @@ test "starting over brings back the scene's own walls" {
   tab.click("Start over")
   expect tab.count(css(".reading")) == 3
 }
+
+test "the page fits a phone" {
+  tab = open_tab("/")
+  tab.resize(390, 800)
+  expect not tab.overflows_horizontally(css("html"))
+  expect tab.bounding_box(css("canvas")).width > 360.0
+}

@@ -2,7 +2,7 @@
 import gpu
 import graphics { Fragment, RenderPass }
 import math { pi, tau }
-import shading { Quad, Rgb, Rgba, Vec2, black, direction, exp, rgb, sin }
+import shading { Quad, Rgb, Rgba, Vec2, black, direction, exp, rgb, sin, vec2 }
 import ../play/geometry { center_of, step_of }
 import ../rules/demon { Demon, Rule, Way, tape_length }
 import ../rules/hall { Hall }
@@ -55,6 +55,13 @@ pub fn draw(edit pass: RenderPass, shown: Hall, moving: Motion, pixel_size: F32)
     (pixel, mark) => mark.color_at(pixel, pixel_size),
   )
   strokes.draw(edit pass, lines, pixel_size)
+}
+
+// A keeper's name goes just outside its door, and inside the picture. It's wider than it's high.
+pub fn place_for_name(floor: Plan, cell: Cell, door: Door) -> Vec2 {
+  (view, margin) = (geometry.view, vec2(2.2, 0.7))
+  beside = center_of(cell) + outward_from(floor, cell, door) * vec2(4.8, 3.3)
+  beside.max(view.top_left + margin).min(view.top_left + view.size - margin)
 }
 
 // The mean of the ways out, which is square to the wall.

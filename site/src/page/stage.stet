@@ -2,7 +2,8 @@
 import browser
 import gpu
 import graphics
-import shading { Vec2, vec2 }
+import shading { Vec2 }
+import ../draw/doors
 import ../draw/motion { Motion }
 import ../draw/picture
 import ../play/geometry
@@ -66,7 +67,7 @@ pub view Stage() {
           </Label>
         }
         for (cell, door) in session.current.hall.plan.doors() key cell {
-          <Label at={geometry.center_of(cell) + vec2(0, 3.05)}>
+          <Label at={doors.place_for_name(session.current.hall.plan, cell, door)}>
             <span class="name">{door.keeper.title}</span>
           </Label>
         }

@@ -1,7 +1,7 @@
-test "the clock starts at sunrise, and the day changes at the next" {
+test "the clock starts at sunrise, and the day changes at midnight" {
   expect [0, 24, 25, 300, 900, 1199, 1200].map(clock_at)
     == ["06:00", "06:00", "06:30", "12:00", "00:00", "05:30", "06:00"]
-  expect [0, 1199, 1200].map(day_at) == [1, 1, 2]
+  expect [0, 899, 900, 1200].map(day_at) == [1, 1, 2, 2]
 }
 
 test "the sun crosses the floor from left to right, and is gone at night" {
