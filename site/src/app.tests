@@ -353,3 +353,20 @@ test "the page fits a phone" {
   expect not tab.overflows_horizontally(css("html"))
   expect tab.bounding_box(css("canvas")).width > 360.0
 }
+
+test "a candle burns while it's held, and the swan under it slumps" {
+  set_time_limit(8m)
+  tab = open_hall()
+  tab.click("Candle")
+  (flame, neck) = (spot(17, 21) + vec2(0, 3.4), spot(17, 21) + vec2(-1.1, -2.75))
+  point_at(tab, flame)
+  tab.pointer_down()
+  let_pass(tab, 9s)
+  take_picture(tab)
+  expect is_spark(color_at(tab, flame))
+
+  tab.pointer_up()
+  take_picture(tab)
+  expect not is_spark(color_at(tab, flame))
+  expect not is_ice(color_at(tab, neck)) and is_ice(color_at(tab, spot(17, 21) + vec2(-1.3, 2)))
+}

@@ -46,4 +46,5 @@ fn draw_hall(edit pass: RenderPass, shown: Game, moving: Motion, moment: F32, pi
   doors.draw(edit pass, shown.hall, moving, pixel_size)
   gas.draw_streaks(edit pass, sparks.in_flight(plan, moving, furnace_at))
   demons.draw(edit pass, shown.hall, moving, pixel_size)
+  if shown.candle is some(at) { light.draw_candle(edit pass, at, moving.seconds) }
 }

@@ -13,6 +13,7 @@ pub table Tool | title: Str | hint: Str {
   wall         | "Wall"     | "Drag to build a straight wall. Neither gas nor heat gets through it."
   door         | "Door"     | "Press a wall to put a door in it. Press a door to wipe its tape."
   erase        | "Erase"    | "Rub out walls and doors. A demon who loses its door keeps its tape."
+  candle       | "Candle"   | "Hold the candle in a room, and watch the demons carry its heat out."
 }
 
 pub var tool = Tool.room
@@ -21,7 +22,10 @@ pub var tool = Tool.room
 var pointer: Vec2? = none
 var anchor: Vec2? = none
 
-pub fn choose(chosen: Tool) { (@tool, @anchor) = (chosen, none) }
+pub fn choose(chosen: Tool) {
+  @tool = chosen
+  let_go()
+}
 
 pub fn press(event: PointerEvent) {
   if event.button != 0 { return }
@@ -30,25 +34,40 @@ pub fn press(event: PointerEvent) {
   if door_under(at) is some((_, keeper)) { return session.wipe(keeper) }
 
   @anchor = at
-  if @tool == :erase { erase(at, at) }
+  apply(at, at)
 }
 
 pub fn move(event: PointerEvent) {
   at = place_of(event)
-  if @tool == :erase and @anchor is not none { erase(@pointer else at, at) }
+  if @anchor is not none { apply(@pointer else at, at) }
   @pointer = at
 }
 
 pub fn release(event: PointerEvent) {
-  (from, to) = (@anchor.take() else return, place_of(event))
+  (from, to) = (@anchor else return, place_of(event))
+  let_go()
   match @tool {
     :room | :wall => session.build_walls(walls_between(from, to))
     :door => session.add_door(to)
-    :erase => {}
+    :erase | :candle => {}
   }
 }
 
-pub fn withdraw() { (@pointer, @anchor) = (none, none) }
+pub fn withdraw() {
+  @pointer = none
+  let_go()
+}
+
+fn let_go() {
+  @anchor = none
+  session.hold_candle(none)
+}
+
+// The eraser and the candle work as they're moved. The other tools wait until they're let go.
+fn apply(from: Vec2, to: Vec2) {
+  if @tool == :erase { erase(from, to) }
+  if @tool == :candle { session.hold_candle(to) }
+}
 
 // What letting go would do now, or else what a press would.
 pub fn preview() -> Sketch? {
@@ -61,6 +80,7 @@ pub fn preview() -> Sketch? {
     :room | :wall => :walls(walls_between(@anchor else at, at), is_firm: @anchor is not none)
     :door => :ring(center_of(try drafting.door_site(session.current.hall.plan, at)), tape_radius)
     :erase => :ring(center_of(cell_near(at)), 1.5)
+    :candle => none
   }
 }
 

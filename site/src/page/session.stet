@@ -80,3 +80,5 @@ pub fn add_door(at: Vec2) {
     })
   }
 }
+
+pub fn hold_candle(at: Vec2?) { @current.candle = at }

@@ -6,10 +6,11 @@ import ./session
 import ./wording
 
 table icon_of(tool: Tool) -> icons.Drawing {
-  :room  => icons.hexagon
-  :wall  => icons.slash
-  :door  => icons.door_open
-  :erase => icons.eraser
+  :room   => icons.hexagon
+  :wall   => icons.slash
+  :door   => icons.door_open
+  :erase  => icons.eraser
+  :candle => icons.flame
 }
 
 pub view Tools() {

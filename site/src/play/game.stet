@@ -19,13 +19,15 @@ const ticks_per_stroke = 6
 
 pub type DoorRefusal = no_wall | no_demon
 
-// `lasted` is the number of ticks for which there was any ice.
+// `lasted` is the number of ticks for which there was any ice. `candle` is where the player holds
+// one, if anywhere.
 pub type Game {
   pub readonly scene: Scene,
   pub readonly hall: Hall,
   pub readonly survey: Survey,
   pub readonly ticks: Int = 0,
   pub readonly lasted: Int = 0,
+  pub candle: Vec2? = none,
   dice: Rng,
 }
 
@@ -53,7 +55,9 @@ pub fn Game.is_over(self) -> Bool { @hall.fixtures.ice.is_gone() }
 pub fn Game.tick(edit self) {
   @ticks += 1
   if not @is_over() { @lasted = @ticks }
-  weather.blow(edit @hall, Sky.at(@ticks), geometry.center_of(@scene.swan), edit @dice)
+  swan_at = geometry.center_of(@scene.swan)
+  weather.blow(edit @hall, Sky.at(@ticks), swan_at, edit @dice)
+  if @candle is some(flame) { weather.burn(edit @hall, flame, swan_at) }
   @hall.wind_furnace(@scene.work_per_tick)
   if @ticks % ticks_per_stroke == 0 { @wipe_a_full_tape() }
   @hall.step(edit @dice)

@@ -1,9 +1,10 @@
-// What the day outside does to the hall at each tick.
+// The heat that comes from outside at each tick: from the day, and from the player's candle.
 import random { Rng }
 import shading { Vec2 }
 import ../rules/hall { Hall }
 import ../rules/temperature { luck_range }
 import ./geometry
+import ./scene
 import ./sky { Sky }
 
 // The chance at each tick that full sun speeds up a slow particle, on the first day.
@@ -12,6 +13,9 @@ const sun_on_gas: F32 = 0.006
 // The quanta that the ice takes in at each tick, from full daylight and from full sun.
 const daylight_on_ice: F32 = 0.3
 const sun_on_ice: F32 = 0.5
+
+const candle_reach: F32 = 2.5
+const candle_on_ice = 4
 
 pub fn blow(edit inside: Hall, outside: Sky, swan_at: Vec2, edit dice: Rng) {
   touch_gas(edit inside, outside, edit dice)
@@ -32,4 +36,16 @@ fn touch_gas(edit inside: Hall, outside: Sky, edit dice: Rng) {
       if chance > 0 and dice.chance(F64(chance)) { inside.set_speed(index, :fast) }
     }
   }
+}
+
+// A candle speeds up the gas near it, and melts the swan if it's held over the plinth.
+pub fn burn(edit inside: Hall, candle: Vec2, swan_at: Vec2) {
+  for index in 0..inside.particles.size {
+    one = inside.particles[index]
+    is_near = (geometry.center_of(one.cell) - candle).length() < candle_reach
+    if is_near and not one.is_midway { inside.set_speed(index, :fast) }
+  }
+
+  if (swan_at - candle).length() > F32(scene.plinth_radius) { return }
+  for _ in 0..candle_on_ice { inside.warm_ice() }
 }

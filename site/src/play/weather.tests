@@ -33,3 +33,16 @@ test "ice gains heat by day, more in the sun, and none at night" {
   expect after_weather(corner, :fast, 400, lit).gained > 140 * 3
   expect after_weather(corner, :fast, 1000, lit).gained == 0
 }
+
+test "a candle heats what's under it, and nothing else" {
+  cell = 21 * lattice.columns + 26
+  var inside = Hall.new(
+    Plan(),
+    [cell, cell + 3].map(at => Particle { cell: at, heading: :west, speed: :slow }),
+  )
+  burn(edit inside, geometry.center_of(cell), far_away)
+  expect inside.particles.map(one => one.speed) == [:fast, :slow] and inside.gained == 3
+
+  burn(edit inside, far_away, far_away)
+  expect inside.gained == 3 + 4 * 3
+}
