@@ -10,6 +10,7 @@
   --hot: #ff8552;
   --cold: #7cc7ff;
   --work: #f3c659;
+  --keeper: #8fe6a5;
 }
 
 body { background: var(--night); }
@@ -17,6 +18,7 @@ main { display: grid; grid-template-columns: minmax(0, 1fr) 22rem; height: 100dv
 .hot { color: var(--hot); }
 .cold { color: var(--cold); }
 .work { color: var(--work); }
+.keeper { color: var(--keeper); }
 
 /* The hall and its toolbar */
 
@@ -35,7 +37,7 @@ canvas { position: absolute; width: 100%; height: 100%; border-radius: 0.5rem; c
 .hint { margin: 0; text-align: center; color: var(--muted-foreground); }
 .label { position: absolute; translate: -50% -50%; white-space: nowrap; pointer-events: none; user-select: none; }
 .reading { padding: 0.15em 0.55em; border-radius: 1em; font-size: max(1.7cqw, 10px); font-weight: 600; font-variant-numeric: tabular-nums; background: #07060cb0; }
-.name { padding: 0.1em 0.5em; border-radius: 1em; font-size: max(1.05cqw, 7px); color: #8fe6a5; background: #07060cb0; }
+.name { padding: 0.1em 0.5em; border-radius: 1em; font-size: max(1.05cqw, 7px); color: var(--keeper); background: #07060cb0; }
 .notice { position: absolute; top: 50%; left: 50%; translate: -50% -50%; padding: 1.25rem 1.75rem; border: 1px solid var(--line); border-radius: 0.75rem; text-align: center; background: #100e19ee; }
 .ending { top: 4%; translate: -50% 0; display: flex; flex-wrap: wrap; align-items: center; justify-content: center; gap: 0.5rem 1rem; width: max-content; max-width: 94%; padding: 0.6rem 1rem; }
 .ending p { margin: 0; font: 1.15rem var(--font-heading); }
@@ -43,6 +45,7 @@ canvas { position: absolute; width: 100%; height: 100%; border-radius: 0.5rem; c
 /* The readings */
 
 aside { display: flex; flex-direction: column; gap: 1rem; padding: 1rem 1.25rem; overflow-y: auto; border-inline-start: 1px solid var(--line); background: var(--panel); font-variant-numeric: tabular-nums; }
+.title { display: flex; align-items: start; justify-content: space-between; }
 aside h1 { margin-bottom: 0.35rem; font-size: 1.7rem; font-weight: 500; color: var(--work); }
 aside h2 { font-family: var(--font-heading); display: flex; align-items: baseline; justify-content: space-between; margin-bottom: 0.4rem; font-size: 1.1rem; font-weight: 500; }
 aside h2 small { font: 0.85rem var(--font-sans); }
@@ -60,7 +63,7 @@ aside p, dt { color: var(--muted-foreground); }
 
 .roster ul { display: grid; gap: 0.5rem; margin: 0; padding: 0; list-style: none; }
 .roster li { display: grid; grid-template-columns: 4.8rem minmax(0, 1fr) auto auto; align-items: center; gap: 0.2rem 0.3rem; margin: 0; padding-top: 0.4rem; border-top: 1px solid var(--line); }
-.roster b { font-weight: 500; color: #8fe6a5; }
+.roster b { font-weight: 500; color: var(--keeper); }
 .roster select, .roster button { height: 1.7rem; min-height: 0; padding-block: 0; font-size: 0.85rem; }
 .roster [aria-pressed="true"] { color: var(--work); background: #f3c65922; }
 .roster .wipe { grid-column: span 2; }
@@ -71,6 +74,13 @@ aside p, dt { color: var(--muted-foreground); }
 .tape .hot, .tape .cold { background: currentColor; }
 .tape .refused { opacity: 0.5; }
 .toasts { --toasts-inset: auto auto 2rem 2rem; }
+
+/* The help */
+
+.help { width: min(38rem, 94vw); max-width: none; background: var(--panel); }
+.help h2 { font: 1.5rem var(--font-heading); }
+.help p { margin: 0 0 0.75rem; color: var(--foreground); }
+.help .shortcuts { display: grid; grid-template-columns: 1fr 1fr; column-gap: 2rem; }
 
 @media (orientation: portrait), (max-width: 50rem) {
   main { display: block; height: auto; }

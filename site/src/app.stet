@@ -3,12 +3,13 @@ import widgets/toasts
 import widgets/tooltips
 import ./page/gauges
 import ./page/hand
+import ./page/help
 import ./page/roster
 import ./page/stage
 import ./page/toolbar
 
 view Page() {
-  <main class="dark">
+  <main class="dark" on.keydown={help.press(event)}>
     <div class="table">
       <div class="toolbar"><toolbar.Tools/><toolbar.Scenes/><toolbar.Clock/></div>
       <stage.Stage/>
@@ -16,7 +17,7 @@ view Page() {
     </div>
     <aside>
       <header>
-        <h1>"The Demon's Doors"</h1>
+        <div class="title"><h1>"The Demon's Doors"</h1><help.Help/></div>
         <p>
           "Keep the ice swan cold. Each demon sorts "<b class="hot">"fast"</b>" particles from "
           <b class="cold">"slow"</b>" ones until its tape is full, and wiping a tape costs "

@@ -370,3 +370,16 @@ test "a candle burns while it's held, and the swan under it slumps" {
   expect not is_spark(color_at(tab, flame))
   expect not is_ice(color_at(tab, neck)) and is_ice(color_at(tab, spot(17, 21) + vec2(-1.3, 2)))
 }
+
+test "keys choose a tool, pause the clock and open the help" {
+  tab = open_tab("/")
+  tab.press("3")
+  tab.press("p")
+  expect tab.texts(css("[aria-label=Tools] [aria-pressed=true]")) == ["Door"]
+  expect tab.attribute("Pause", "aria-pressed") == "true"
+
+  tab.press("?")
+  expect tab.has_text(css("dialog"), "uses one of its 48 squares")
+  tab.click("Back to the hall")
+  expect tab.count(css("dialog")) == 0
+}

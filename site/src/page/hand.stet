@@ -10,7 +10,7 @@ import ./session
 
 pub table Tool | title: Str | hint: Str {
   room         | "Room"     | "Drag from the middle of a new room outward. Press a door to wipe its tape."
-  wall         | "Wall"     | "Drag to build a straight wall. Neither gas nor heat gets through it."
+  wall         | "Wall"     | "Drag to build a straight wall. No gas gets through it."
   door         | "Door"     | "Press a wall to put a door in it. Press a door to wipe its tape."
   erase        | "Erase"    | "Rub out walls and doors. A demon who loses its door keeps its tape."
   candle       | "Candle"   | "Hold the candle in a room, and watch the demons carry its heat out."

@@ -1,0 +1,76 @@
+// The keyboard's shortcuts, and a dialog that explains the game.
+import icons { Icon }
+import widgets/dialog
+import widgets/shortcuts { Command }
+import ../rules/demon { tape_length }
+import ./hand { Tool }
+import ./session
+
+type Action = choose(Tool) | pause | hurry | explain
+
+var listener = shortcuts.Listener()
+var is_open = false
+
+live commands = Tool.all.map(tool => Command {
+  id: Action.choose(tool),
+  label: tool.title,
+  keys: "{Int(tool) + 1}",
+})
+  + [
+    Command { id: Action.pause, label: "Pause", keys: "p" },
+    Command { id: Action.hurry, label: "Hurry", keys: "h" },
+    Command { id: Action.explain, label: "How it works", keys: "?" },
+  ]
+
+pub fn press(event: KeyEvent) {
+  match @listener.press(event, @commands) else return {
+    :choose(tool) => hand.choose(tool)
+    :pause => session.toggle_pause()
+    :hurry => session.toggle_hurry()
+    :explain => @is_open = true
+  }
+}
+
+pub view Help() {
+  <button
+    class="ghost icon"
+    aria-label="How it works"
+    data-tip="How it works"
+    on.click={@is_open = true}
+  >
+    <Icon name={icons.circle_question_mark}/>
+  </button>
+  if @is_open {
+    <dialog.Dialog class="help" aria-label="Help" on.close={@is_open = false}>
+      <h2>"How it works"</h2>
+      <Explanation/>
+      <shortcuts.Sheet commands={@commands}/>
+      <footer>
+        <button class="primary" on.click={@is_open = false}>"Back to the hall"</button>
+      </footer>
+    </dialog.Dialog>
+  }
+}
+
+view Explanation() {
+  <p>
+    "In 1867 James Clerk Maxwell imagined a doorkeeper who lets only fast molecules into a room, "
+    "and so makes it hot for nothing. The catch took a century to find: the demon has to remember "
+    "what it saw, and forgetting costs work."
+  </p>
+  <p>
+    <b class="cold">"The swan"</b>" warms in daylight, and melts at 0°. No wall keeps the sun off, "
+    "so only slow particles can cool it. Each day is hotter than the last."
+  </p>
+  <p>
+    <b class="keeper">"A demon"</b>
+    " uses one of its {tape_length} squares for each particle that it "
+    "judges. The square is bright if the particle passed. When the tape is full the demon sleeps, "
+    "and its door hangs open."
+  </p>
+  <p>
+    <b class="work">"The furnace"</b>" is wound slowly from outside. It spends one unit of work to "
+    "wipe a square, and that work becomes heat. Slow particles have to carry the heat away, to the "
+    "windows, or it leaves no room for more work."
+  </p>
+}
