@@ -46,7 +46,7 @@ fn inner_gas(hall: Hall) -> List<Particle> {
 
 fn inner_degrees(hall: Hall) -> Int {
   gas = inner_gas(hall)
-  temperature.of_gas(gas.count(one => one.speed == :fast), gas.size) else panic("the room is empty")
+  100 * gas.count(one => one.speed == :fast) / gas.size + temperature.coldest
 }
 
 test "a fast particle goes twice as far as a slow one" {

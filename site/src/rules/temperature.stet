@@ -11,11 +11,6 @@ pub type Degrees = Int where coldest <= it <= hottest
 pub type Luck = Int where 0 <= it < luck_range
 pub const luck_range = 200
 
-// The temperature of some gas, or none if there's no gas.
-pub fn of_gas(fast: Int, total: Int) -> Int? {
-  if total == 0 { none } else { (100 * fast + total / 2) / total + coldest }
-}
-
 // The speed at which a particle comes back from a surface. Slow particles arrive half as often, so
 // their odds are doubled, and the gas then settles at the surface's temperature.
 pub fn after_touch(speed: Speed, surface: Degrees, luck: Luck) -> Speed {

@@ -1,9 +1,3 @@
-test "gas is at zero when a quarter of it is fast" {
-  expect of_gas(0, 8) == -25 and of_gas(2, 8) == 0 and of_gas(8, 8) == 75
-  expect of_gas(2, 3) == 42
-  expect of_gas(0, 0) is none
-}
-
 test "gas that's as warm as a surface gains as much from it as it loses" (surface: Degrees) {
   var slowed = 0, quickened = 0
   for luck in 0..luck_range {

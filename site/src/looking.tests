@@ -1,0 +1,85 @@
+// Helpers for the page's tests, which point at the hall and look at its picture.
+import shading { Vec2 }
+import test_tabs { BrowserTab, TestColor, css, open_blank_tab, wait }
+import ./draw/doors
+import ./play/geometry
+import ./rules/lattice
+
+// The GPU is drawn in software, so it draws only when a test asks for a picture.
+pub fn open_hall() -> BrowserTab {
+  tab = open_blank_tab()
+  tab.add_gpu()
+  tab.resize(1280, 800)
+  tab.set_frame_rate(20)
+  tab.visit("/")
+  tab.set_gpu_drawing(false)
+  tab
+}
+
+pub fn take_picture(tab: BrowserTab) {
+  tab.set_gpu_drawing(true)
+  wait(100ms)
+  tab.set_gpu_drawing(false)
+}
+
+// A long wait is quicker with few frames.
+pub fn let_pass(tab: BrowserTab, time: Duration) {
+  tab.set_frame_rate(4)
+  wait(time)
+  tab.set_frame_rate(20)
+  wait(250ms)
+}
+
+pub fn spot(column: Int, row: Int) -> Vec2 { geometry.center_of(row * lattice.columns + column) }
+
+// A place on the floor, in pixels from the canvas's corner.
+pub fn pixels_to(tab: BrowserTab, at: Vec2) -> (F64, F64) {
+  (box, uv) = (tab.bounding_box(css("canvas")), geometry.to_canvas(at))
+  (F64(uv.x) * box.width, F64(uv.y) * box.height)
+}
+
+pub fn point_at(tab: BrowserTab, at: Vec2) {
+  (x, y) = pixels_to(tab, at)
+  tab.point_at(css("canvas"), x, y)
+}
+
+pub fn drag(tab: BrowserTab, from: Vec2, to: Vec2) {
+  point_at(tab, from)
+  tab.pointer_down()
+  point_at(tab, to)
+  tab.pointer_up()
+}
+
+pub fn press(tab: BrowserTab, at: Vec2) { drag(tab, at, at) }
+
+pub fn color_at(tab: BrowserTab, at: Vec2) -> TestColor {
+  (x, y) = pixels_to(tab, at)
+  tab.color_at(css("canvas"), x, y)
+}
+
+// The darkest of three tiles in a row, since a particle may be over any one of them.
+pub fn floor_color(tab: BrowserTab, column: Int, row: Int) -> TestColor {
+  samples = [-1, 0, 1].map(shift => color_at(tab, spot(column + shift, row)))
+  samples.min_by(color => color.r + color.g + color.b) else panic("there are three")
+}
+
+pub fn is_brass(color: TestColor) -> Bool { color.r > color.g > color.b + 25 and color.g > 130 }
+
+pub fn is_red(color: TestColor) -> Bool { color.r > 150 and color.r > color.b + 60 }
+
+pub fn is_blue(color: TestColor) -> Bool { color.b > 150 and color.b > color.r + 60 }
+
+pub fn is_green(color: TestColor) -> Bool { color.g > 150 and color.g > max(color.r, color.b) + 40 }
+
+// The colors round the tape of the door at this place.
+pub fn tape_colors(tab: BrowserTab, door: Vec2) -> List<TestColor> {
+  List.filled_by(48, square => color_at(tab, doors.place_on_tape(door, F32(square))))
+}
+
+pub fn is_ice(color: TestColor) -> Bool { color.b > 200 and color.g > 170 and color.r > 90 }
+
+pub fn is_gold(color: TestColor) -> Bool { color.r > 200 and color.g > 160 and color.b < 140 }
+
+pub fn is_ivory(color: TestColor) -> Bool { color.r > 220 and color.g > 210 and color.b > 190 }
+
+pub fn is_spark(color: TestColor) -> Bool { color.r > 245 and color.g > 225 }
