@@ -3,7 +3,8 @@ import test_tabs { css, open_tab, wait }
 import ./draw/gas
 import ./looking {
   color_at, drag, floor_color, is_blue, is_brass, is_gold, is_green, is_ice, is_ivory, is_red,
-  is_spark, let_pass, open_hall, pixels_to, point_at, press, spot, take_picture, tape_colors,
+  is_spark, let_pass, open_hall, pixels_to, place_of, point_at, press, spot, take_picture,
+  tape_colors,
 }
 import ./page/wording
 import ./play/game { Game }
@@ -101,6 +102,10 @@ test "the page shows the same readings as a game that's played without it" {
   expect tab.texts(css(".reading"))
     == twin.survey.readings().map(reading => wording.room_temperature(reading.degrees))
   expect tab.texts(css("time")) == ["Day 1, 14:00"]
+
+  tape = twin.keepers().flat_map(name => fixtures.demon(name).tape)
+  expect tab.count(css(".tape .hot")) == tape.count(square => square.speed == :fast)
+  expect tab.count(css(".tape .refused")) == tape.count(square => not square.was_admitted)
 }
 
 test "a particle is drawn in its own cell, in the color of its speed" {
@@ -155,6 +160,8 @@ test "a full tape puts its demon to sleep, and wiping it turns 48 work into heat
   tab.click("Wipe Maxwell's tape")
   expect tab.texts(css(".asleep b")) == ["Szilárd", "Landauer", "Bennett", "Brillouin"]
   expect tab.texts(css("h2 small span")) == ["432 work", "48 heat"]
+  (work, waste) = (tab.bounding_box(css(".gauge .work")), tab.bounding_box(css(".gauge .hot")))
+  expect (work.width / waste.width).round() == 9.0
 
   // The sparks are halfway to the furnace.
   wait(500ms)
@@ -311,4 +318,18 @@ test "keys choose a tool, pause the clock and open the help" {
 test "random presses of the controls never break the page" {
   set_time_limit(8m)
   open_hall().run_random_steps(60)
+}
+
+test "labels lie over what they name, and a ring shows where a door would go" {
+  set_time_limit(8m)
+  tab = open_hall()
+  tab.click("Pause")
+  expect (place_of(tab, css(".name", text: "Maxwell")) - spot(17, 11) - vec2(0, -3.3)).length()
+    < 0.3
+  expect (place_of(tab, css(".reading", text: "60°")) - spot(40, 11)).length() < 2.5
+
+  tab.click("Door")
+  point_at(tab, spot(40, 5) + vec2(0, -1))
+  take_picture(tab)
+  expect tape_colors(tab, spot(40, 5)).count(is_ivory) > 20
 }

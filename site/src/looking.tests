@@ -1,5 +1,5 @@
 // Helpers for the page's tests, which point at the hall and look at its picture.
-import shading { Vec2 }
+import shading { Vec2, vec2 }
 import test_tabs { BrowserTab, TestColor, css, open_blank_tab, wait }
 import ./draw/doors
 import ./play/geometry
@@ -36,6 +36,14 @@ pub fn spot(column: Int, row: Int) -> Vec2 { geometry.center_of(row * lattice.co
 pub fn pixels_to(tab: BrowserTab, at: Vec2) -> (F64, F64) {
   (box, uv) = (tab.bounding_box(css("canvas")), geometry.to_canvas(at))
   (F64(uv.x) * box.width, F64(uv.y) * box.height)
+}
+
+// The place on the floor that the middle of an element lies over.
+pub fn place_of(tab: BrowserTab, target: Str) -> Vec2 {
+  (canvas, box) = (tab.bounding_box(css("canvas")), tab.bounding_box(target))
+  x = (box.x + box.width / 2.0 - canvas.x) / canvas.width
+  y = (box.y + box.height / 2.0 - canvas.y) / canvas.height
+  geometry.from_canvas(vec2(F32(x), F32(y)))
 }
 
 pub fn point_at(tab: BrowserTab, at: Vec2) {
