@@ -67,13 +67,20 @@ spec fn door_ahead(floor: Plan, mover: Particle) -> plan.Door? {
 pub fn Fixtures.wipe(edit self, name: Name) -> Bool {
   claim @energy() == old @energy()
   claim result == (old @furnace.work >= (old self).demon(name).tape.size)
-  claim if result { @demon(name).tape.is_empty() }
+  claim every other: Name {
+    @demon(other).tape == if result and other == name { [] } else { (old self).demon(other).tape }
+  }
+
+  claim if result {
+    @furnace.work == old @furnace.work - (old self).demon(name).tape.size
+  }
 
   @furnace.wipe(edit @demons[Int(name)])
 }
 
 pub fn Fixtures.instruct(edit self, name: Name, rule: Rule, wipes_when_full: Bool) {
   claim @energy() == old @energy()
+  claim every other: Name { @demon(other).tape == (old self).demon(other).tape }
 
   edit keeper = @demons[Int(name)]
   keeper.rule = rule
@@ -82,13 +89,13 @@ pub fn Fixtures.instruct(edit self, name: Name, rule: Rule, wipes_when_full: Boo
 
 // This and the next bring energy in from outside, and return how much.
 pub fn Fixtures.wind(edit self, work: u8) -> Int {
-  claim @energy() == old @energy() + result
+  claim @energy() == old @energy() + result and @demons == old @demons
 
   @furnace.wind(work)
 }
 
 pub fn Fixtures.warm_ice(edit self) -> Int {
-  claim @energy() == old @energy() + result
+  claim @energy() == old @energy() + result and @demons == old @demons
 
   if @ice.absorb() { quantum } else { 0 }
 }

@@ -82,6 +82,7 @@ fn Hall.move(edit self, edit dice: Rng) {
 // to the floor next to it, so the last cell of a closed pocket can't be filled while it has any.
 pub fn Hall.build(edit self, cell: Cell, tile: Tile) -> Bool {
   claim @particles.size == old @particles.size and @energy() == old @energy()
+  claim identical(@fixtures, old @fixtures)
   claim if result { @plan.at(cell) == tile } else { identical(self, old self) }
 
   if not tile.holds_gas() and @particles.any(one => one.cell == cell) {
