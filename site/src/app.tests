@@ -74,7 +74,9 @@ test "the sun lights a patch of floor in the morning, and the windows brighten" 
   take_picture(tab)
   expect color_at(tab, spot(26, 0)).r < 90
 
-  let_pass(tab, 42s)
+  tab.click("Hurry")
+  let_pass(tab, 10250ms)
+  tab.click("Pause")
   take_picture(tab)
   expect color_at(tab, spot(26, 0)).r > 160
   expect floor_color(tab, 30, 16).g > floor_color(tab, 48, 22).g + 40
