@@ -30,6 +30,8 @@ pub type Game {
   pub candle: Vec2? = none,
   dice: Rng,
 }
+  // A demon's orders stand until the player changes them.
+  claim every method except [instruct] { @hall.fixtures.has_orders_of(old @hall.fixtures) }
 
 pub fn Game.new(scene: Scene, seed: Int) -> Game { Game.on_plan(scene, scene.plan(), seed) }
 
@@ -86,6 +88,8 @@ pub fn Game.keepers(self) -> List<Name> {
 pub fn Game.wipe(edit self, name: Name) -> Bool { @hall.wipe(name) }
 
 pub fn Game.instruct(edit self, name: Name, rule: Rule, wipes_when_full: Bool) {
+  claim @hall.fixtures.follows_orders(old @hall.fixtures, name, (rule, wipes_when_full))
+
   @hall.instruct(name, rule, wipes_when_full)
 }
 

@@ -42,8 +42,8 @@ pub data Square { speed: Speed, was_admitted: Bool }
 
 // `decisions` and `wiped` count over the demon's whole life.
 pub type Demon {
-  pub rule: Rule = :sort,
-  pub wipes_when_full: Bool = true,
+  pub readonly rule: Rule = :sort,
+  pub readonly wipes_when_full: Bool = true,
   pub readonly tape: List<Square> = [],
   pub readonly decisions: Int = 0,
   pub readonly wiped: Int = 0,
@@ -51,10 +51,21 @@ pub type Demon {
   claim @tape.size <= tape_length
   // Each decision is still on the tape, or else has been wiped from it.
   claim @decisions == @tape.size + @wiped
+  claim every method except [instruct] { @orders() == (old self).orders() }
 
 pub fn Demon.new() -> Demon { Demon {} }
 
 pub fn Demon.is_full(self) -> Bool { @tape.size == tape_length }
+
+// All that the player chooses for a demon.
+pub spec fn Demon.orders(self) -> (Rule, Bool) { (@rule, @wipes_when_full) }
+
+pub fn Demon.instruct(edit self, rule: Rule, wipes_when_full: Bool) {
+  claim identical(self, Demon { ..old self, rule, wipes_when_full })
+
+  @rule = rule
+  @wipes_when_full = wipes_when_full
+}
 
 // Whether a particle may pass. A demon is told nothing of the gas but this one particle's speed and
 // way. With a full tape it can't decide at all, and its door swings open for everything.

@@ -17,6 +17,14 @@ test "each rule does what its title says" {
   expect verdicts(:pump) == [true, false, true, false]
 }
 
+test "a demon keeps its orders through a wipe" (rule: Rule, wipes_when_full: Bool) {
+  var demon = Demon()
+  demon.instruct(rule, wipes_when_full)
+  _ = demon.decide(:fast, :outward)
+  demon.wipe()
+  expect (demon.rule, demon.wipes_when_full) == (rule, wipes_when_full)
+}
+
 test "a demon sorts 48 particles, and then none until its tape is wiped" {
   var demon = Demon()
   for _ in 0..48 { expect not demon.decide(:fast, :inward) }

@@ -12,6 +12,7 @@ pub type Fixtures { demons: List<Demon>, pub readonly furnace: Furnace, pub read
   where demons.size == Name.all.size
   // Nothing is ever forgotten for free.
   claim @demons.sum(keeper => keeper.wiped) == @furnace.spent
+  claim every method except [instruct] { @has_orders_of(old self) }
 
 pub fn Fixtures.new() -> Fixtures {
   Fixtures { demons: List.filled(Name.all.size, Demon()), furnace: Furnace(), ice: Ice() }
@@ -20,6 +21,22 @@ pub fn Fixtures.new() -> Fixtures {
 pub fn Fixtures.energy(self) -> Int { @furnace.energy() + @ice.energy() }
 
 pub fn Fixtures.demon(self, name: Name) -> read Demon { @demons[Int(name)] }
+
+pub spec fn Fixtures.has_orders_of(self, earlier: Fixtures) -> Bool {
+  every name: Name { @demon(name).orders() == earlier.demon(name).orders() }
+}
+
+// One demon has these orders, and the others have kept theirs.
+pub spec fn Fixtures.follows_orders(
+  self,
+  earlier: Fixtures,
+  name: Name,
+  orders: (Rule, Bool),
+) -> Bool {
+  every other: Name {
+    @demon(other).orders() == if other == name { orders } else { earlier.demon(other).orders() }
+  }
+}
 
 // Starts a particle's next hop, and returns it as it is after that.
 pub fn Fixtures.hop(edit self, floor: Plan, mover: Particle, luck: Luck) -> Particle {
@@ -81,10 +98,9 @@ pub fn Fixtures.wipe(edit self, name: Name) -> Bool {
 pub fn Fixtures.instruct(edit self, name: Name, rule: Rule, wipes_when_full: Bool) {
   claim @energy() == old @energy()
   claim every other: Name { @demon(other).tape == (old self).demon(other).tape }
+  claim @follows_orders(old self, name, (rule, wipes_when_full))
 
-  edit keeper = @demons[Int(name)]
-  keeper.rule = rule
-  keeper.wipes_when_full = wipes_when_full
+  @demons[Int(name)].instruct(rule, wipes_when_full)
 }
 
 // This and the next bring energy in from outside, and return how much.

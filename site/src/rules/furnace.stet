@@ -39,6 +39,7 @@ pub fn Furnace.wipe(edit self, edit keeper: Demon) -> Bool {
   }
 
   claim @spent - old @spent == keeper.wiped - old keeper.wiped
+  claim keeper.orders() == (old keeper).orders()
 
   squares = keeper.tape.size
   if @work < squares { return false }

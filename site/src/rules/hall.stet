@@ -22,6 +22,7 @@ pub type Hall {
   claim energy_of(@particles) + @fixtures.energy() == @opening_energy + @gained
   // No particle is ever inside anything solid.
   claim every one in @particles { @plan.at(one.cell).holds_gas() }
+  claim every method except [instruct] { @fixtures.has_orders_of(old @fixtures) }
 
 pub fn energy_of(particles: [Particle]) -> Int { particles.sum(one => one.energy()) }
 
@@ -105,6 +106,7 @@ pub fn Hall.wipe(edit self, name: Name) -> Bool {
 
 pub fn Hall.instruct(edit self, name: Name, rule: Rule, wipes_when_full: Bool) {
   claim @energy() == old @energy()
+  claim @fixtures.follows_orders(old @fixtures, name, (rule, wipes_when_full))
 
   @fixtures.instruct(name, rule, wipes_when_full)
 }
