@@ -26,6 +26,24 @@ pub type Hall {
 
 pub fn energy_of(particles: [Particle]) -> Int { particles.sum(one => one.energy()) }
 
+spec fn momentum_of(particles: [Particle]) -> (Int, Int) {
+  (particles.sum(one => one.across()), particles.sum(one => one.down()))
+}
+
+// The energy of the gas in one cell, and the two parts of its momentum.
+spec fn totals_in(particles: [Particle], cell: Cell) -> (Int, Int, Int) {
+  (
+    particles.sum(one => if one.cell == cell { one.energy() } else { 0 }),
+    particles.sum(one => if one.cell == cell { one.across() } else { 0 }),
+    particles.sum(one => if one.cell == cell { one.down() } else { 0 }),
+  )
+}
+
+// Whether a particle has finished its hop to this cell, and has room there to collide.
+spec fn is_ready_in(floor: Plan, one: Particle, cell: Cell) -> Bool {
+  one.cell == cell and not one.is_midway and floor.at(cell) == :floor
+}
+
 pub fn Hall.new(floor: Plan, take particles: List<Particle>) -> Hall {
   require particles.all(one => floor.at(one.cell).holds_gas())
 
@@ -46,10 +64,30 @@ pub fn Hall.step(edit self, edit dice: Rng) {
 
 fn Hall.collide(edit self, edit dice: Rng) {
   claim @particles.size == old @particles.size and @energy() == old @energy()
+  claim momentum_of(@particles) == momentum_of(old @particles)
+  claim identical(self, Hall { ..old self, particles: @particles })
+
+  // Nothing passes from one cell to another, and so nothing passes through a wall.
+  claim every cell: Cell {
+    totals_in(@particles, cell) == totals_in(old @particles, cell)
+  }
+
+  claim every index, was in old @particles {
+    now = @particles[index]
+    now.cell == was.cell
+      and now.is_midway == was.is_midway
+      and (now == was or is_ready_in(@plan, was, was.cell))
+  }
 
   // Each cell remembers a particle that has come to it, and has no partner yet.
   var waiting = List<Int?>.filled(cell_count, none)
   for second in 0..@particles.size {
+    invariant every cell: Cell {
+      if waiting[cell] is some(index) {
+        0 <= index < second and is_ready_in(@plan, @particles[index], cell)
+      }
+    }
+
     b = @particles[second]
 
     // A doorway has room only to go straight through.

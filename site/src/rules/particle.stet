@@ -8,6 +8,9 @@ pub table Speed | pace: Int | energy: Int {
   fast          | 2         | 4
 }
 
+claim Speed.slow.energy == 1 and Speed.fast.energy == 4
+claim every speed: Speed { speed.pace > 0 and speed.energy == speed.pace * speed.pace }
+
 // The energy that turns a slow particle into a fast one.
 pub const quantum = 3
 
@@ -37,17 +40,20 @@ pub fn Particle.bounced(self, speed: Speed) -> Particle {
   }
 }
 
+// The two parts of a particle's momentum.
+pub spec fn Particle.across(self) -> Int { @speed.pace * @heading.across }
+
+pub spec fn Particle.down(self) -> Int { @speed.pace * @heading.down }
+
 spec fn momentum(a: Particle, b: Particle) -> (Int, Int) {
-  (
-    a.speed.pace * a.heading.across + b.speed.pace * b.heading.across,
-    a.speed.pace * a.heading.down + b.speed.pace * b.heading.down,
-  )
+  (a.across() + b.across(), a.down() + b.down())
 }
 
 // Only two kinds of meeting on this lattice have another outcome with the same energy and momentum.
 // Equals that meet head on both swerve, and a fast and a slow particle that meet at a wide angle
 // trade speeds. Any other pair passes by.
 pub fn collide(a: Particle, b: Particle, swerves_right: Bool) -> (Particle, Particle) {
+  proved require a.cell == b.cell and not a.is_midway and not b.is_midway
   claim result.0.energy() + result.1.energy() == a.energy() + b.energy()
   claim momentum(result.0, result.1) == momentum(a, b)
   claim result.0.cell == a.cell and result.1.cell == b.cell
