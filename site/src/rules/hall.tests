@@ -67,6 +67,61 @@ test "particles that meet head on leave by another line" {
   expect hall.particles.map(one => lattice.row_of(one.cell)).sorted() == [18, 24]
 }
 
+// Gas that's crowded onto the middle and its six neighbors, one of which is a door.
+fn crowd(size: Int, edit dice: Rng) -> Hall {
+  var floor = Plan()
+  floor.set(middle + 1, :door(plan.Door { keeper: :kelvin, outside: :east }))
+  cells = lattice.disc(middle, 1)
+  Hall.new(floor, List.filled_by(size, _ => {
+    speed = Speed.all[dice.below(2)]
+    Particle {
+      cell: cells[dice.below(cells.size)],
+      heading: Heading.all[dice.below(6)],
+      speed,
+      is_midway: speed == :slow and dice.below(3) == 0,
+    }
+  }))
+}
+
+test "all who have arrived in a cell of floor collide two by two, and nobody else does" (
+  seed: Int,
+) {
+  var dice = random.new(seed)
+  var hall = crowd(each(0, 1, 8, 60), edit dice)
+  before = copy hall.particles
+  hall.collide(edit dice)
+
+  var paired = List<Int>()
+  for cell in lattice.disc(middle, 1).filter(cell => cell != middle + 1) {
+    arrived = List
+      .filled_by(before.size, index => index)
+      .filter(index => before[index].cell == cell and not before[index].is_midway)
+    for pair in arrived.chunks(2) {
+      [a, b] = pair else continue
+      outcomes = [true, false].map(to_right => particle.collide(before[a], before[b], to_right))
+      expect outcomes.has((hall.particles[a], hall.particles[b]))
+      paired.extend([a, b])
+    }
+  }
+
+  for index, one in before { expect paired.has(index) or hall.particles[index] == one }
+}
+
+test "pairs that meet head on swerve to each side about as often" {
+  var hall = Hall.new(
+    Plan(),
+    List.filled_by(400, index => Particle {
+      cell: middle,
+      heading: if index % 2 == 0 { :east } else { :west },
+      speed: :fast,
+    }),
+  )
+  run(edit hall, 1, wipes: false)
+  for heading in [Heading.south_east, :south_west, :north_west, :north_east] {
+    expect 70 < hall.particles.count(one => one.heading == heading) < 130
+  }
+}
+
 test "a closed room keeps its gas" {
   var hall = nested_rooms(none)
   before = (inner_gas(hall).size, energy_of(inner_gas(hall)))
