@@ -177,6 +177,30 @@ test "a full tape puts its demon to sleep, and wiping it turns 48 work into heat
   expect is_red(heat) and not is_gold(heat)
 }
 
+test "a wipe that the furnace can't pay for is refused, and the player is told" {
+  set_time_limit(8m)
+  refusal = "The furnace has too little work to wipe that tape."
+  tab = open_hall()
+  tab.click("Pause")
+
+  // Walled in, the furnace can't shed its heat, and so runs out of work.
+  drag(tab, spot(43, 32), spot(48, 32))
+  tab.click("Pause")
+  wait(1s)
+  tab.click("Wipe Maxwell's tape")
+  expect not tab.is_visible(refusal)
+
+  tab.click("Hurry")
+  let_pass(tab, 12s)
+  tab.click("Pause")
+  furnace = tab.texts(css("h2 small span"))
+  expect tab.count(css(".asleep")) == 5 and not tab.is_visible(refusal)
+
+  tab.click("Wipe Maxwell's tape")
+  expect tab.is_visible(refusal)
+  expect tab.count(css(".asleep")) == 5 and tab.texts(css("h2 small span")) == furnace
+}
+
 test "a door's arrows follow its rule, and turn around with it" {
   set_time_limit(8m)
   tab = open_hall()

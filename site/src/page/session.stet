@@ -61,6 +61,11 @@ pub fn advance(moment: F64, seconds: F64) -> F64 {
 }
 
 pub fn wipe(name: Name) {
+  // The player is told just when the wipe that they asked for is refused.
+  claim Game.wipe.calls.size == 1
+  claim before Game.wipe(_, asked) { asked == name }
+  claim (toasts.show called) == (Game.wipe returned false)
+
   if not @current.wipe(name) {
     toasts.show("The furnace has too little work to wipe that tape.")
   }

@@ -85,7 +85,16 @@ pub fn Game.keepers(self) -> List<Name> {
 }
 
 // Returns false if the furnace has too little work to pay for it.
-pub fn Game.wipe(edit self, name: Name) -> Bool { @hall.wipe(name) }
+pub fn Game.wipe(edit self, name: Name) -> Bool {
+  claim result == (old @hall.fixtures).can_pay_to_wipe(name)
+  claim if result {
+    @hall.fixtures.follows_wipe(old @hall.fixtures, name)
+  } else {
+    identical(@hall, old @hall)
+  }
+
+  @hall.wipe(name)
+}
 
 pub fn Game.instruct(edit self, name: Name, rule: Rule, wipes_when_full: Bool) {
   claim @hall.fixtures.follows_orders(old @hall.fixtures, name, (rule, wipes_when_full))

@@ -80,17 +80,27 @@ spec fn door_ahead(floor: Plan, mover: Particle) -> plan.Door? {
   if floor.is_passage(next, mover.heading) { door } else { none }
 }
 
+pub spec fn Fixtures.can_pay_to_wipe(self, name: Name) -> Bool {
+  @furnace.work >= @demon(name).tape.size
+}
+
+// One tape is now blank, a unit of work has become heat for each square that it had, and the other
+// demons and the ice are as they were.
+pub spec fn Fixtures.follows_wipe(self, earlier: Fixtures, name: Name) -> Bool {
+  cost = earlier.demon(name).tape.size
+  @demon(name).tape.is_empty()
+    and @furnace.work == earlier.furnace.work - cost
+    and @furnace.heat == earlier.furnace.heat + cost
+    and @furnace.spent == earlier.furnace.spent + cost
+    and @ice == earlier.ice
+    and every other: Name { other == name or @demon(other) == earlier.demon(other) }
+}
+
 // Returns false if the furnace has too little work to pay for it.
 pub fn Fixtures.wipe(edit self, name: Name) -> Bool {
   claim @energy() == old @energy()
-  claim result == (old @furnace.work >= (old self).demon(name).tape.size)
-  claim every other: Name {
-    @demon(other).tape == if result and other == name { [] } else { (old self).demon(other).tape }
-  }
-
-  claim if result {
-    @furnace.work == old @furnace.work - (old self).demon(name).tape.size
-  }
+  claim result == (old self).can_pay_to_wipe(name)
+  claim if result { @follows_wipe(old self, name) } else { identical(self, old self) }
 
   @furnace.wipe(edit @demons[Int(name)])
 }

@@ -138,6 +138,9 @@ pub fn Hall.build(edit self, cell: Cell, tile: Tile) -> Bool {
 // Returns false if the furnace has too little work to pay for it.
 pub fn Hall.wipe(edit self, name: Name) -> Bool {
   claim @energy() == old @energy()
+  claim result == (old @fixtures).can_pay_to_wipe(name)
+  claim if result { @fixtures.follows_wipe(old @fixtures, name) } else { identical(self, old self) }
+  claim identical(self, Hall { ..old self, fixtures: @fixtures })
 
   @fixtures.wipe(name)
 }
