@@ -1,5 +1,5 @@
-import shading { vec2 }
-import test_tabs { css, open_tab, wait }
+import shading { Vec2, vec2 }
+import test_tabs { BrowserTab, css, open_tab, wait }
 import ./draw/gas
 import ./looking {
   color_at, drag, floor_color, is_blue, is_brass, is_gold, is_green, is_ice, is_ivory, is_red,
@@ -293,6 +293,37 @@ test "a swan in the bare hall melts to a puddle, and the record outlasts a reloa
   expect tab.count(css(".record")) == 0
   tab.type("Scene", "The bare hall")
   expect tab.is_visible("Your best here: {wording.time(twin.lasted)}")
+}
+
+// Holds the candle on the swan until it's gone, on the first morning, and returns when that was.
+fn melt_swan(tab: BrowserTab, swan: Vec2) -> Text {
+  tab.click("Candle")
+  point_at(tab, swan)
+  tab.pointer_down()
+  let_pass(tab, 5s)
+  tab.pointer_up()
+  ending = tab.texts(css(".ending p")).join("")
+  expect ending.starts_with("The swan lasted until Day 1, 09:")
+  ending.replace("The swan lasted until ", "").replace(".", "")
+}
+
+test "a worse time leaves the best as it was, and a better one replaces only its own scene's" {
+  set_time_limit(8m)
+  tab = open_hall()
+
+  // These come as another tab's would.
+  tab.store(:local, "records", `{"ticks":{"icehouse":1500,"bare":25}}`)
+  tab.click("Hurry")
+  _ = melt_swan(tab, spot(17, 21))
+  expect tab.texts(css(".record")) == ["Your best here: Day 2, 12:00"]
+
+  tab.type("Scene", "The bare hall")
+  expect tab.texts(css(".record")) == ["Your best here: Day 1, 06:30"]
+  ended = melt_swan(tab, spot(22, 21))
+  expect tab.texts(css(".record")) == ["Your best here: {ended}"]
+
+  tab.reload()
+  expect tab.texts(css(".record")) == ["Your best here: Day 2, 12:00"]
 }
 
 test "starting over brings back the scene's own walls" {

@@ -1,19 +1,15 @@
 // The game that's being played, and the clock that drives it. It's kept apart from the picture, so
 // that it outlasts a GPU that's lost.
-import json { Json }
 import shading { Vec2 }
 import storage
 import widgets/toasts
 import ../play/game { Game, ticks_per_second }
+import ../play/records { Records }
 import ../play/scene { Scene }
 import ../rules/demon { Name, Rule }
 import ../rules/lattice { Cell }
 
 const hurried_pace = 4.0
-
-// The most ticks that a swan has lasted in each scene, by the scene's name.
-data Records { ticks: Map<Text, Int> = Map() }
-Records is Json
 
 // Games are numbered, and each takes its number as its seed.
 pub var game_number = 1
@@ -21,9 +17,9 @@ pub var current = Game.new(:icehouse, 1)
 pub var is_paused = false
 pub var is_hurried = false
 
-live records = storage.slot("records", Records {})
+live saved = storage.slot("records", Records())
 
-pub live record = @records.value.ticks.get(@current.scene.name)
+pub live record = @saved.value.best(@current.scene)
 
 pub fn begin(scene: Scene) {
   @game_number += 1
@@ -38,8 +34,8 @@ pub fn try_again() {
 task keep_record {
   run while @current.is_over()
 
-  (name, lasted) = (@current.scene.name, @current.lasted)
-  @records.change(it => it.ticks[name] = max(it.ticks.get(name) else 0, lasted))
+  (played, lasted) = (@current.scene, @current.lasted)
+  @saved.change(it => it.enter(played, lasted))
 }
 
 pub fn toggle_pause() { @is_paused = not @is_paused }
