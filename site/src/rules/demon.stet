@@ -52,13 +52,24 @@ pub type Demon {
   // Each decision is still on the tape, or else has been wiped from it.
   claim @decisions == @tape.size + @wiped
   claim every method except [instruct] { @orders() == (old self).orders() }
+  claim every method except [wipe] { @remembers(old self) }
 
 pub fn Demon.new() -> Demon { Demon {} }
 
-pub fn Demon.is_full(self) -> Bool { @tape.size == tape_length }
+pub fn Demon.is_full(self) -> Bool {
+  claim result == (@tape.size >= 48)
+
+  @tape.size == tape_length
+}
 
 // All that the player chooses for a demon.
 pub spec fn Demon.orders(self) -> (Rule, Bool) { (@rule, @wipes_when_full) }
+
+// Every square that it had is still in its place. So if the tape was full, it hasn't changed at
+// all.
+pub spec fn Demon.remembers(self, earlier: Demon) -> Bool {
+  @wiped == earlier.wiped and earlier.tape.is_prefix_of(@tape)
+}
 
 pub fn Demon.instruct(edit self, rule: Rule, wipes_when_full: Bool) {
   claim identical(self, Demon { ..old self, rule, wipes_when_full })

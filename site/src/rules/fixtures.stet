@@ -13,6 +13,12 @@ pub type Fixtures { demons: List<Demon>, pub readonly furnace: Furnace, pub read
   // Nothing is ever forgotten for free.
   claim @demons.sum(keeper => keeper.wiped) == @furnace.spent
   claim every method except [instruct] { @has_orders_of(old self) }
+  claim every method except [wipe] { @remembers(old self) }
+  claim every method except [wind] { @furnace.supplied() == (old @furnace).supplied() }
+  claim every method { @ice.melted >= old @ice.melted }
+  claim every method {
+    if old @ice.degrees() < 0 { @ice.melted == old @ice.melted }
+  }
 
 pub fn Fixtures.new() -> Fixtures {
   Fixtures { demons: List.filled(Name.all.size, Demon()), furnace: Furnace(), ice: Ice() }
@@ -24,6 +30,10 @@ pub fn Fixtures.demon(self, name: Name) -> read Demon { @demons[Int(name)] }
 
 pub spec fn Fixtures.has_orders_of(self, earlier: Fixtures) -> Bool {
   every name: Name { @demon(name).orders() == earlier.demon(name).orders() }
+}
+
+pub spec fn Fixtures.remembers(self, earlier: Fixtures) -> Bool {
+  every name: Name { @demon(name).remembers(earlier.demon(name)) }
 }
 
 // One demon has these orders, and the others have kept theirs.
@@ -116,6 +126,7 @@ pub fn Fixtures.instruct(edit self, name: Name, rule: Rule, wipes_when_full: Boo
 // This and the next bring energy in from outside, and return how much.
 pub fn Fixtures.wind(edit self, work: u8) -> Int {
   claim @energy() == old @energy() + result and @demons == old @demons
+  claim @furnace.supplied() == (old @furnace).supplied() + result and 0 <= result <= work
 
   @furnace.wind(work)
 }

@@ -17,6 +17,10 @@ pub fn Furnace.new() -> Furnace { Furnace {} }
 
 pub fn Furnace.energy(self) -> Int { @work + @heat }
 
+// All the work that it has ever been given. While this stays the same, each wipe comes out of
+// `work`.
+pub spec fn Furnace.supplied(self) -> Int { @work + @spent }
+
 // Stores as much of the work as there's room for, and returns how much that was.
 pub fn Furnace.wind(edit self, work: u8) -> Int {
   claim result == min(Int(work), capacity - old @energy())

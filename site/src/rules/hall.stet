@@ -23,6 +23,17 @@ pub type Hall {
   // No particle is ever inside anything solid.
   claim every one in @particles { @plan.at(one.cell).holds_gas() }
   claim every method except [instruct] { @fixtures.has_orders_of(old @fixtures) }
+  claim every method except [wipe] { @fixtures.remembers(old @fixtures) }
+  claim every method except [wind_furnace] {
+    @fixtures.furnace.supplied() == (old @fixtures.furnace).supplied()
+  }
+  claim every method { @fixtures.ice.melted >= old @fixtures.ice.melted }
+  // The books can't be balanced by rewriting them.
+  claim every method {
+    @opening_count == old @opening_count and @opening_energy == old @opening_energy
+  }
+  claim every method except [wind_furnace, warm_ice, set_speed] { @energy() == old @energy() }
+  claim every method except [build] { @plan == old @plan }
 
 pub fn energy_of(particles: [Particle]) -> Int { particles.sum(one => one.energy()) }
 
@@ -56,14 +67,11 @@ pub fn Hall.energy(self) -> Int { energy_of(@particles) + @fixtures.energy() }
 
 // One tick, in which the particles that share a cell collide, and then all of them move.
 pub fn Hall.step(edit self, edit dice: Rng) {
-  claim @particles.size == old @particles.size and @energy() == old @energy()
-
   @collide(edit dice)
   @move(edit dice)
 }
 
 fn Hall.collide(edit self, edit dice: Rng) {
-  claim @particles.size == old @particles.size and @energy() == old @energy()
   claim momentum_of(@particles) == momentum_of(old @particles)
   claim identical(self, Hall { ..old self, particles: @particles })
 
@@ -103,8 +111,6 @@ fn Hall.collide(edit self, edit dice: Rng) {
 }
 
 fn Hall.move(edit self, edit dice: Rng) {
-  claim @particles.size == old @particles.size and @energy() == old @energy()
-
   for index in 0..@particles.size {
     one = @particles[index]
     @particles[index] = if one.is_midway {
@@ -120,7 +126,6 @@ fn Hall.move(edit self, edit dice: Rng) {
 // Changes a cell, and returns whether it could. Gas that's in the way of something solid is pushed
 // to the floor next to it, so the last cell of a closed pocket can't be filled while it has any.
 pub fn Hall.build(edit self, cell: Cell, tile: Tile) -> Bool {
-  claim @particles.size == old @particles.size and @energy() == old @energy()
   claim identical(@fixtures, old @fixtures)
   claim if result { @plan.at(cell) == tile } else { identical(self, old self) }
 
@@ -137,7 +142,6 @@ pub fn Hall.build(edit self, cell: Cell, tile: Tile) -> Bool {
 
 // Returns false if the furnace has too little work to pay for it.
 pub fn Hall.wipe(edit self, name: Name) -> Bool {
-  claim @energy() == old @energy()
   claim result == (old @fixtures).can_pay_to_wipe(name)
   claim if result { @fixtures.follows_wipe(old @fixtures, name) } else { identical(self, old self) }
   claim identical(self, Hall { ..old self, fixtures: @fixtures })
@@ -146,7 +150,6 @@ pub fn Hall.wipe(edit self, name: Name) -> Bool {
 }
 
 pub fn Hall.instruct(edit self, name: Name, rule: Rule, wipes_when_full: Bool) {
-  claim @energy() == old @energy()
   claim @fixtures.follows_orders(old @fixtures, name, (rule, wipes_when_full))
 
   @fixtures.instruct(name, rule, wipes_when_full)

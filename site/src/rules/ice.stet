@@ -11,6 +11,10 @@ const thaw = -temperature.coldest * heat_per_degree
 
 pub type Ice { warmth: Int, pub readonly melted: Int }
   claim 0 <= @warmth <= thaw and 0 <= @melted <= mass
+  claim every method { @melted >= old @melted }
+  claim every method {
+    if old @degrees() < 0 { @melted == old @melted }
+  }
 
 // A new sculpture is at ten degrees below zero.
 pub fn Ice.new() -> Ice { Ice { warmth: thaw - 10 * heat_per_degree, melted: 0 } }
@@ -28,8 +32,7 @@ pub fn Ice.percent_left(self) -> Int { (100 * (mass - @melted)).ceil_div(mass) }
 pub fn Ice.absorb(edit self) -> Bool {
   claim result == not old @is_gone()
   claim @energy() == old @energy() + (if result { quantum } else { 0 })
-  claim @melted >= old @melted
-  claim if old @degrees() < 0 { @melted == old @melted }
+  claim if result and old @degrees() >= 0 { @melted == old @melted + 1 }
 
   if @is_gone() { return false }
   if @warmth < thaw { @warmth += 1 } else { @melted += 1 }
@@ -39,8 +42,7 @@ pub fn Ice.absorb(edit self) -> Bool {
 // The speed at which a particle comes back from touching the ice.
 pub fn Ice.touch(edit self, speed: Speed, luck: Luck) -> Speed {
   claim @energy() + result.energy == old @energy() + speed.energy
-  claim @melted >= old @melted
-  claim if speed == :slow or old @degrees() < 0 { @melted == old @melted }
+  claim if speed == :slow { @melted == old @melted }
 
   if @is_gone() or temperature.after_touch(speed, @degrees(), luck) == speed { return speed }
   if speed == :fast {
