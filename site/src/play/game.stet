@@ -2,6 +2,8 @@
 import random { Rng }
 import shading { Vec2 }
 import ../rules/demon { Name, Rule }
+import ../rules/fixtures { Fixtures }
+import ../rules/furnace
 import ../rules/hall { Hall }
 import ../rules/lattice { Cell, Heading, hops_between }
 import ../rules/plan { Door, Plan }
@@ -30,8 +32,30 @@ pub type Game {
   pub candle: Vec2? = none,
   dice: Rng,
 }
+  claim 0 <= @lasted <= @ticks and (@lasted == @ticks or @hall.fixtures.ice.is_gone())
   // A demon's orders stand until the player changes them.
   claim every method except [instruct] { @hall.fixtures.has_orders_of(old @hall.fixtures) }
+  // Only these three take squares off a tape, and each claims what that costs.
+  claim every method except [wipe, wipe_a_full_tape, tick] {
+    @hall.fixtures.remembers(old @hall.fixtures)
+  }
+  // What has melted stays melted, and once the swan is gone its time is fixed.
+  claim every method { @hall.fixtures.ice.melted >= old @hall.fixtures.ice.melted }
+  claim every method {
+    if old @hall.fixtures.ice.is_gone() { @lasted == old @lasted }
+  }
+  claim every method {
+    @scene == old @scene
+      and @hall.particles.size == old @hall.particles.size
+      and @hall.opening_energy == old @hall.opening_energy
+  }
+  // The player can't gain time, energy or work, or touch the ice.
+  claim every method except [tick] {
+    @ticks == old @ticks
+      and @hall.energy() == (old @hall).energy()
+      and @hall.fixtures.furnace.supplied() == (old @hall.fixtures.furnace).supplied()
+      and @hall.fixtures.ice == old @hall.fixtures.ice
+  }
 
 pub fn Game.new(scene: Scene, seed: Int) -> Game { Game.on_plan(scene, scene.plan(), seed) }
 
@@ -55,8 +79,17 @@ fn Game.on_plan(scene: Scene, floor: Plan, seed: Int) -> Game {
 pub fn Game.is_over(self) -> Bool { @hall.fixtures.ice.is_gone() }
 
 pub fn Game.tick(edit self) {
+  claim @ticks == old @ticks + 1 and (@lasted == @ticks) == not (old self).is_over()
+  claim @hall.plan == old @hall.plan
+  claim wipes_only_as_ordered(@hall.fixtures, old @hall.fixtures)
+
+  // The furnace is wound as far as it has room, and pays for each square that's wiped.
+  spec was = old @hall.fixtures.furnace
+  claim @hall.fixtures.furnace.supplied()
+    == was.supplied() + min(Int(@scene.work_per_tick), furnace.capacity - was.energy())
+
+  if not @is_over() { @lasted += 1 }
   @ticks += 1
-  if not @is_over() { @lasted = @ticks }
   swan_at = geometry.center_of(@scene.swan)
   weather.blow(edit @hall, Sky.at(@ticks), swan_at, edit @dice)
   if @candle is some(flame) { weather.burn(edit @hall, flame, swan_at) }
@@ -66,8 +99,19 @@ pub fn Game.tick(edit self) {
   @survey.update(@hall)
 }
 
+// A tape loses nothing, unless it was full and the player had asked for it to be wiped.
+spec fn wipes_only_as_ordered(now: Fixtures, earlier: Fixtures) -> Bool {
+  every name: Name {
+    (keeper, was) = (now.demon(name), earlier.demon(name))
+    keeper.remembers(was)
+      or (was.is_full() and was.wipes_when_full and keeper.wiped == was.wiped + demon.tape_length)
+  }
+}
+
 // The choice is random, so that no demon is always last when work is short.
 fn Game.wipe_a_full_tape(edit self) {
+  claim wipes_only_as_ordered(@hall.fixtures, old @hall.fixtures)
+
   waiting = Name.all.filter(name => {
     keeper = @hall.fixtures.demon(name)
     keeper.is_full() and keeper.wipes_when_full

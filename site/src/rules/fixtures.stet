@@ -99,6 +99,7 @@ pub spec fn Fixtures.can_pay_to_wipe(self, name: Name) -> Bool {
 pub spec fn Fixtures.follows_wipe(self, earlier: Fixtures, name: Name) -> Bool {
   cost = earlier.demon(name).tape.size
   @demon(name).tape.is_empty()
+    and @demon(name).wiped == earlier.demon(name).wiped + cost
     and @furnace.work == earlier.furnace.work - cost
     and @furnace.heat == earlier.furnace.heat + cost
     and @furnace.spent == earlier.furnace.spent + cost
