@@ -81,6 +81,7 @@ pub fn Game.is_over(self) -> Bool { @hall.fixtures.ice.is_gone() }
 pub fn Game.tick(edit self) {
   claim @ticks == old @ticks + 1 and (@lasted == @ticks) == not (old self).is_over()
   claim @hall.plan == old @hall.plan
+  claim @hall.has_moved_fairly_since(old @hall)
   claim wipes_only_as_ordered(@hall.fixtures, old @hall.fixtures)
 
   // The furnace is wound as far as it has room, and pays for each square that's wiped.

@@ -1,5 +1,5 @@
 // The demons, the furnace and the ice, which are all that a particle can change by running into it.
-import ./demon { Demon, Name, Rule }
+import ./demon { Demon, Name, Rule, Square }
 import ./furnace { Furnace }
 import ./ice { Ice }
 import ./lattice { Cell, Heading }
@@ -53,10 +53,18 @@ pub fn Fixtures.hop(edit self, floor: Plan, mover: Particle, luck: Luck) -> Part
   claim @energy() + result.energy() == old @energy() + mover.energy()
   claim result.cell == mover.cell or floor.at(result.cell).holds_gas()
   claim result.cell == mover.cell or lattice.neighbor(mover.cell, mover.heading) == result.cell
+  claim if floor.ahead(mover.cell, mover.heading) == :floor { result.cell != mover.cell }
+  claim result.heading
+    == if result.cell == mover.cell { mover.heading.reversed() } else { mover.heading }
+  claim result.is_midway == (result.speed == :slow)
+
+  // Only the ice and the furnace trade heat with the gas, and only with what runs into them.
+  spec struck = floor.ahead(mover.cell, mover.heading)
+  claim (struck == :plinth or @ice == old @ice) and (struck == :furnace or @furnace == old @furnace)
 
   // A particle that comes to a door gets through just if the keeper's tape is full, or its rule
   // admits that particle. In the second case the decision takes a square, and no other hop does.
-  spec door = door_ahead(floor, mover)
+  spec door = door_ahead(floor, mover.cell, mover.heading)
   claim if door is some(met) {
     keeper = (old self).demon(met.keeper)
     (result.cell != mover.cell)
@@ -67,7 +75,8 @@ pub fn Fixtures.hop(edit self, floor: Plan, mover: Particle, luck: Luck) -> Part
   claim every name: Name {
     keeper = (old self).demon(name)
     decides = door?.keeper == name and not keeper.is_full()
-    @demon(name).tape.size == keeper.tape.size + (if decides { 1 } else { 0 })
+    square = Square { speed: mover.speed, was_admitted: result.cell != mover.cell }
+    @demon(name).tape == if decides { keeper.tape + [square] } else { keeper.tape }
   }
 
   next = lattice.neighbor(mover.cell, mover.heading) else return mover.bounced(mover.speed)
@@ -84,10 +93,10 @@ pub fn Fixtures.hop(edit self, floor: Plan, mover: Particle, luck: Luck) -> Part
 }
 
 // The door that a particle is about to ask to pass. One that would hit the doorpost doesn't ask.
-spec fn door_ahead(floor: Plan, mover: Particle) -> plan.Door? {
-  next = try lattice.neighbor(mover.cell, mover.heading)
+pub spec fn door_ahead(floor: Plan, cell: Cell, heading: Heading) -> plan.Door? {
+  next = try lattice.neighbor(cell, heading)
   :door(door) = floor.at(next) else return none
-  if floor.is_passage(next, mover.heading) { door } else { none }
+  if floor.is_passage(next, heading) { door } else { none }
 }
 
 pub spec fn Fixtures.can_pay_to_wipe(self, name: Name) -> Bool {

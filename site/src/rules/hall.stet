@@ -1,7 +1,7 @@
 // The hall, which is the gas together with all that it can touch. Other modules can change a Hall
 // only through these methods, so its rules hold whatever the player or the weather does.
 import random { Rng }
-import ./demon { Name, Rule }
+import ./demon { Name, Rule, tape_length }
 import ./fixtures { Fixtures }
 import ./lattice { Cell, Heading, cell_count }
 import ./particle { Particle, Speed }
@@ -55,6 +55,43 @@ spec fn is_ready_in(floor: Plan, one: Particle, cell: Cell) -> Bool {
   one.cell == cell and not one.is_midway and floor.at(cell) == :floor
 }
 
+// What a tick does with a particle. One that's midway finishes its hop. Any other goes a cell on or
+// turns back, and where it met a door, that door's keeper followed its rule or had a full tape.
+spec fn has_moved_fairly(
+  floor: Plan,
+  was: Particle,
+  now: Particle,
+  before: Fixtures,
+  after: Fixtures,
+) -> Bool {
+  if was.is_midway { return now.cell == was.cell and not now.is_midway }
+  has_passed = now.cell != was.cell
+  heading = if has_passed { now.heading } else { now.heading.reversed() }
+  if has_passed and lattice.neighbor(was.cell, heading) != now.cell { return false }
+  if now.is_midway != (now.speed == :slow) { return false }
+
+  door = fixtures.door_ahead(floor, was.cell, heading)
+    else return has_passed == (floor.ahead(was.cell, heading) == :floor)
+  keeper = before.demon(door.keeper)
+  is_asleep = keeper.is_full() and after.demon(door.keeper).wiped == keeper.wiped
+  if is_asleep or keeper.rule.admits(now.speed, door.way_of(heading)) { return has_passed }
+
+  // The tape may have filled earlier in this tick.
+  not has_passed or after.demon(door.keeper).is_full()
+}
+
+pub spec fn Hall.has_moved_fairly_since(self, earlier: Hall) -> Bool {
+  @particles.size == earlier.particles.size and every index, was in earlier.particles {
+    has_moved_fairly(@plan, was, @particles[index], earlier.fixtures, @fixtures)
+  }
+}
+
+spec fn count_asking(floor: Plan, particles: [Particle], name: Name) -> Int {
+  particles.count(
+    one => not one.is_midway and fixtures.door_ahead(floor, one.cell, one.heading)?.keeper == name
+  )
+}
+
 pub fn Hall.new(floor: Plan, take particles: List<Particle>) -> Hall {
   require particles.all(one => floor.at(one.cell).holds_gas())
 
@@ -67,6 +104,8 @@ pub fn Hall.energy(self) -> Int { energy_of(@particles) + @fixtures.energy() }
 
 // One tick, in which the particles that share a cell collide, and then all of them move.
 pub fn Hall.step(edit self, edit dice: Rng) {
+  claim @has_moved_fairly_since(old self)
+
   @collide(edit dice)
   @move(edit dice)
 }
@@ -111,7 +150,25 @@ fn Hall.collide(edit self, edit dice: Rng) {
 }
 
 fn Hall.move(edit self, edit dice: Rng) {
+  claim @has_moved_fairly_since(old self)
+
+  // Each particle that asks takes one square, until there are none left.
+  claim every name: Name {
+    @fixtures.demon(name).tape.size == min(
+      (old @fixtures).demon(name).tape.size + count_asking(@plan, old @particles, name),
+      tape_length,
+    )
+  }
+
   for index in 0..@particles.size {
+    invariant every name: Name {
+      @fixtures.demon(name).tape.size == min(
+        (old @fixtures).demon(name).tape.size
+          + count_asking(@plan, (old @particles)[..index], name),
+        tape_length,
+      )
+    }
+
     one = @particles[index]
     @particles[index] = if one.is_midway {
       Particle { ..one, is_midway: false }

@@ -51,6 +51,13 @@ pub fn across_of(cell: Cell) -> Int { 2 * column_of(cell) + row_of(cell) % 2 }
 
 // It's none past the edge of the lattice.
 pub fn neighbor(cell: Cell, heading: Heading) -> Cell? {
+  claim if result is some(next) {
+    across_of(next) == across_of(cell) + heading.across
+      and row_of(next) == row_of(cell) + heading.down
+  } else {
+    is_on_edge(cell)
+  }
+
   across = across_of(cell) + heading.across
   if across < 0 { return none }
   cell_at(across / 2, row_of(cell) + heading.down)
