@@ -49,6 +49,16 @@ pub type Game {
       and @hall.particles.size == old @hall.particles.size
       and @hall.opening_energy == old @hall.opening_energy
   }
+  // Nothing is built over the frame, the windows, the plinth or the furnace.
+  claim every method {
+    every cell: Cell {
+      (now, was) = (@hall.plan.at(cell), (old @hall.plan).at(cell))
+      now == was or not (now.is_permanent() or was.is_permanent())
+    }
+  }
+  claim every method {
+    if (old @hall.plan).gives_no_demon_two_doors() { @hall.plan.gives_no_demon_two_doors() }
+  }
   // The player can't gain time, energy or work, or touch the ice.
   claim every method except [tick] {
     @ticks == old @ticks
@@ -61,6 +71,9 @@ pub fn Game.new(scene: Scene, seed: Int) -> Game { Game.on_plan(scene, scene.pla
 
 // A new swan and new gas, with this game's walls, doors and orders.
 pub fn Game.again(self, seed: Int) -> Game {
+  claim result.scene == @scene and result.hall.plan == @hall.plan and result.ticks == 0
+  claim result.hall.fixtures.has_orders_of(@hall.fixtures)
+
   var next = Game.on_plan(@scene, @hall.plan, seed)
   for name in Name.all {
     keeper = @hall.fixtures.demon(name)
@@ -170,6 +183,8 @@ pub fn Game.tear_down(edit self, cells: [Cell]) {
 
 // Puts a door in the wall near a place, and gives it to the first demon who has none.
 pub fn Game.add_door(edit self, at: Vec2) {
+  claim if fails { identical(@hall, old @hall) }
+
   cell = drafting.door_site(@hall.plan, at) else fail DoorRefusal.no_wall
   keeper = Name.all.first_where(name => not @keepers().has(name)) else fail DoorRefusal.no_demon
   outside = Heading.all

@@ -11,3 +11,8 @@ test "every door stands in a wall, and leads from floor to floor" {
 test "each scene's walls close off the rooms that they're meant to" {
   expect Scene.all.map(scene => rooms.of_plan(scene.plan()).size) == [3, 2, 3, 1]
 }
+
+test "no scene gives a demon two doors" {
+  keepers = each(Scene.all).plan().doors().map(((_, door)) => door.keeper)
+  expect Set.of(keepers).size == keepers.size
+}

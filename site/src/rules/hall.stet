@@ -94,6 +94,7 @@ spec fn count_asking(floor: Plan, particles: [Particle], name: Name) -> Int {
 
 pub fn Hall.new(floor: Plan, take particles: List<Particle>) -> Hall {
   require particles.all(one => floor.at(one.cell).holds_gas())
+  claim result.plan == floor and result.particles == particles and result.gained == 0
 
   fresh = Fixtures()
   (opening_count, opening_energy) = (particles.size, energy_of(particles) + fresh.energy())
@@ -185,6 +186,17 @@ fn Hall.move(edit self, edit dice: Rng) {
 pub fn Hall.build(edit self, cell: Cell, tile: Tile) -> Bool {
   claim identical(@fixtures, old @fixtures)
   claim if result { @plan.at(cell) == tile } else { identical(self, old self) }
+  claim result
+    == (tile.holds_gas()
+      or (old @plan).floor_beside(cell) is not none
+      or every one in old @particles { one.cell != cell })
+  claim every other: Cell { other == cell or @plan.at(other) == (old @plan).at(other) }
+  claim every index, was in old @particles {
+    now = @particles[index]
+    Particle { ..now, cell: was.cell } == was
+      and (now.cell == was.cell
+        or (was.cell == cell and (old @plan).floor_beside(cell) == now.cell))
+  }
 
   if not tile.holds_gas() and @particles.any(one => one.cell == cell) {
     refuge = @plan.floor_beside(cell) else return false

@@ -19,7 +19,13 @@ pub proof fn ways_are_opposite(door: Door, heading: Heading) {
 // the ice stands on and the furnace are there for good.
 pub type Tile = floor | wall | door(Door) | frame | window | plinth | furnace
 
-pub fn Tile.holds_gas(self) -> Bool { self is :floor | :door(_) }
+pub fn Tile.holds_gas(self) -> Bool {
+  claim result == not (self == :wall or @is_permanent())
+
+  self is :floor | :door(_)
+}
+
+pub spec fn Tile.is_permanent(self) -> Bool { self is :frame | :window | :plinth | :furnace }
 
 pub type Plan { pub readonly tiles: List<Tile> } where tiles.size == cell_count
 
@@ -56,6 +62,11 @@ pub fn Plan.is_passage(self, cell: Cell, heading: Heading) -> Bool {
 }
 
 pub fn Plan.doors(self) -> List<(Cell, Door)> {
+  claim every found in result { @at(found.0) == :door(found.1) }
+  claim every cell: Cell {
+    if @at(cell) is :door(door) { result.has((cell, door)) }
+  }
+
   var doors = List<(Cell, Door)>()
   for cell in 0..cell_count {
     if @at(cell) is :door(door) { doors.push((cell, door)) }
@@ -64,8 +75,20 @@ pub fn Plan.doors(self) -> List<(Cell, Door)> {
   doors
 }
 
+pub spec fn Plan.gives_no_demon_two_doors(self) -> Bool {
+  every here: Cell {
+    every there: Cell {
+      if @at(here) is :door(a) and @at(there) is :door(b) { here == there or a.keeper != b.keeper }
+    }
+  }
+}
+
 pub fn Plan.floor_beside(self, cell: Cell) -> Cell? {
-  claim if result is some(found) { found != cell and @at(found) == :floor }
+  claim if result is some(found) {
+    found != cell and @at(found) == :floor and lattice.hops_between(cell, found) == 1
+  }
+
+  claim (result is none) == every heading: Heading { @ahead(cell, heading) != :floor }
 
   for heading in Heading.all {
     if lattice.neighbor(cell, heading) is some(next) and @at(next) == :floor { return next }
