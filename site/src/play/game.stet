@@ -59,6 +59,9 @@ pub type Game {
   claim every method {
     if (old @hall.plan).gives_no_demon_two_doors() { @hall.plan.gives_no_demon_two_doors() }
   }
+  claim every method {
+    if (old @hall.plan).has_one_sided_doors() { @hall.plan.has_one_sided_doors() }
+  }
   // The player can't gain time, energy or work, or touch the ice.
   claim every method except [tick] {
     @ticks == old @ticks
@@ -171,14 +174,14 @@ pub fn Game.build_walls(edit self, cells: [Cell]) {
     if @hall.plan.at(cell) == :floor { _ = @hall.build(cell, :wall) }
   }
 
-  @survey.find_rooms(@hall.plan)
+  @follow_new_walls()
 }
 
 // Only walls and doors can be torn down.
 pub fn Game.tear_down(edit self, cells: [Cell]) {
   doomed = cells.filter(cell => @hall.plan.at(cell) is :wall | :door(_))
   for cell in doomed { _ = @hall.build(cell, :floor) }
-  if not doomed.is_empty() { @survey.find_rooms(@hall.plan) }
+  if not doomed.is_empty() { @follow_new_walls() }
 }
 
 // Puts a door in the wall near a place, and gives it to the first demon who has none.
@@ -187,12 +190,44 @@ pub fn Game.add_door(edit self, at: Vec2) {
 
   cell = drafting.door_site(@hall.plan, at) else fail DoorRefusal.no_wall
   keeper = Name.all.first_where(name => not @keepers().has(name)) else fail DoorRefusal.no_demon
-  outside = Heading.all
-      .filter(heading => @hall.plan.is_passage(cell, heading))
-      .max_by(heading => @outwardness(lattice.neighbor(cell, heading) else cell))
-    else fail DoorRefusal.no_wall
+  outside = @way_out(cell) else fail DoorRefusal.no_wall
   _ = @hall.build(cell, :door(Door { keeper, outside }))
+  @follow_new_walls()
+}
+
+// A door that now points along its wall would take both sides for its outside, so it's turned.
+fn Game.follow_new_walls(edit self) {
+  claim @hall.plan.has_one_sided_doors()
+
   @survey.find_rooms(@hall.plan)
+  for cell in 0..lattice.cell_count {
+    invariant every other: Cell {
+      (@hall.plan.at(other) == :floor) == ((old @hall.plan).at(other) == :floor)
+    }
+
+    invariant every done: Cell {
+      if done < cell and @hall.plan.at(done) is :door(turned) {
+        not (old @hall.plan).runs_along(done, turned.outside)
+      }
+    }
+
+    :door(door) = @hall.plan.at(cell) else continue
+    if @hall.plan.runs_along(cell, door.outside) and @way_out(cell) is some(outside) {
+      _ = @hall.build(cell, :door(Door { ..door, outside }))
+    }
+  }
+}
+
+fn Game.way_out(self, cell: Cell) -> Heading? {
+  claim if result is some(found) {
+    @hall.plan.is_passage(cell, found)
+  } else {
+    every heading: Heading { not @hall.plan.is_passage(cell, heading) }
+  }
+
+  Heading.all
+    .filter(heading => @hall.plan.is_passage(cell, heading))
+    .max_by(heading => @outwardness(lattice.neighbor(cell, heading) else cell))
 }
 
 // A new door faces out of the swan's room, or else out of the smaller of its two rooms. If both of

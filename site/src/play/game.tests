@@ -48,6 +48,25 @@ test "a new door faces out of the swan's room, or else out of the smaller one" {
   expect played.add_door(geometry.center_of(cell_at(5, 38))) fails DoorRefusal.no_wall
 }
 
+test "a door has one side that's out, whichever way a wall is later drawn through it" {
+  var played = Game.new(:bare, 1)
+  (site, along) = (cell_at(10, 10), each(Heading.east, Heading.south_east, Heading.south_west))
+  played.build_walls([site])
+  played.add_door(geometry.center_of(site))
+  posts = [along, along.reversed()].filter_map(heading => lattice.neighbor(site, heading))
+  is_carved_from_a_block = each(false, true)
+  if is_carved_from_a_block {
+    played.build_walls(lattice.ring(site, 1))
+    played.tear_down(lattice.ring(site, 1).filter(cell => not posts.has(cell)))
+  } else {
+    played.build_walls(posts)
+  }
+
+  // Both of these cross the wall from the same side.
+  :door(door) = played.hall.plan.at(site) else panic("there's no door")
+  expect door.way_of(along.right()) == door.way_of(along.right().right())
+}
+
 test "tearing down a door and building it again doesn't wipe its tape" {
   var played = Game.new(:icehouse, 1)
   run(edit played, 30)

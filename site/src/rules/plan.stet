@@ -61,6 +61,24 @@ pub fn Plan.is_passage(self, cell: Cell, heading: Heading) -> Bool {
   @ahead(cell, heading) == :floor and @ahead(cell, heading.reversed()) == :floor
 }
 
+// Whether the wall at this cell lies along a heading, with both of the other ways through it clear.
+pub fn Plan.runs_along(self, cell: Cell, heading: Heading) -> Bool {
+  not @is_passage(cell, heading)
+    and @is_passage(cell, heading.left())
+    and @is_passage(cell, heading.right())
+}
+
+// The two ways to cross a straight wall from one side of it are both outward, or both inward.
+pub spec fn Plan.has_one_sided_doors(self) -> Bool {
+  every cell: Cell {
+    every along: Heading {
+      if @at(cell) is :door(door) and @runs_along(cell, along) {
+        door.way_of(along.right()) == door.way_of(along.right().right())
+      }
+    }
+  }
+}
+
 pub fn Plan.doors(self) -> List<(Cell, Door)> {
   claim every found in result { @at(found.0) == :door(found.1) }
   claim every cell: Cell {
