@@ -215,6 +215,21 @@ test "a door's arrows follow its rule, and turn around with it" {
   expect is_red(color_at(tab, below)) and not is_red(color_at(tab, above))
 }
 
+test "a demon's two orders are set apart, and outlast a wipe" {
+  tab = open_tab("/")
+  when_full = "Wipe Bennett's tape whenever it's full"
+  tab.type("Bennett's rule", "Only slow in")
+  tab.click(when_full)
+  expect tab.value("Bennett's rule") == "chill"
+
+  tab.type("Bennett's rule", "Only fast out")
+  tab.click("Wipe Bennett's tape")
+  expect tab.value("Bennett's rule") == "vent"
+    and tab.attribute(when_full, "aria-pressed") == "false"
+  expect tab.value("Maxwell's rule") == "sort"
+    and tab.count(css(".roster [aria-pressed=true]")) == 4
+}
+
 test "a drag sketches a room and then builds it, and the eraser opens it again" {
   set_time_limit(8m)
   tab = open_hall()
@@ -265,6 +280,11 @@ test "pressing a door wipes its tape, and builds nothing" {
   expect written > 5 and tab.count(maxwells_squares) == 0
   expect tab.is_visible("2,400 particles · {written} squares wiped")
   expect tab.count(css(".reading")) == 3
+
+  szilards_squares = css(".roster li:nth-child(2) .tape :is(.hot, .cold)")
+  expect tab.count(szilards_squares) > 5
+  press(tab, spot(25, 26))
+  expect tab.count(szilards_squares) == 0
 }
 
 test "a swan in the bare hall melts to a puddle, and the record outlasts a reload" {
@@ -357,6 +377,17 @@ test "a candle burns while it's held, and the swan under it slumps" {
   take_picture(tab)
   expect not is_spark(color_at(tab, flame))
   expect not is_ice(color_at(tab, neck)) and is_ice(color_at(tab, spot(17, 21) + vec2(-1.3, 2)))
+}
+
+test "a candle goes out when a key chooses another tool" {
+  set_time_limit(8m)
+  tab = open_hall()
+  tab.click("Candle")
+  point_at(tab, spot(17, 21))
+  tab.pointer_down()
+  tab.press("1")
+  let_pass(tab, 5s)
+  expect tab.texts(css("dd"))[0] == "100%"
 }
 
 test "keys choose a tool, pause the clock and open the help" {

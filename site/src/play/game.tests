@@ -27,6 +27,19 @@ test "the furnace wipes only the tapes that it's asked to" {
   expect played.hall.fixtures.demon(:szilard).decisions > 96
 }
 
+test "the furnace wipes one tape in six ticks, and favors no demon when work is short" {
+  var played = Game.new(:divided, 1)
+  for tick in 1..=600 {
+    before = played.hall.fixtures.furnace.spent
+    played.tick()
+    wiped = played.hall.fixtures.furnace.spent - before
+    expect wiped == 0 or (wiped == 48 and tick % 6 == 0)
+  }
+
+  share = played.hall.fixtures.furnace.spent / 8
+  expect Name.all.all(name => played.hall.fixtures.demon(name).wiped > share / 3)
+}
+
 fn cell_at(column: Int, row: Int) -> Cell { row * lattice.columns + column }
 
 // Adds a door in a wall that runs from left to right, and tells which way up through it is.
@@ -65,6 +78,33 @@ test "a door has one side that's out, whichever way a wall is later drawn throug
   // Both of these cross the wall from the same side.
   :door(door) = played.hall.plan.at(site) else panic("there's no door")
   expect door.way_of(along.right()) == door.way_of(along.right().right())
+}
+
+test "turning a door swaps all of its ways, and a wall that's drawn over it leaves it standing" {
+  var played = Game.new(:icehouse, 1)
+  var expected = copy played.hall.plan
+  expected.set(cell_at(25, 26), :door(Door { keeper: :szilard, outside: :north_west }))
+  played.turn_door(:szilard)
+  played.turn_door(:kelvin)
+  played.build_walls(lattice.ring(played.scene.swan, 10))
+  expect played.hall.plan == expected
+}
+
+test "one gap joins two rooms' readings, and mending it parts them" {
+  var played = Game.new(:icehouse, 1)
+  played.tear_down([cell_at(14, 11)])
+  expect played.survey.readings().size == 2
+  played.build_walls([cell_at(14, 11)])
+  expect played.survey.readings().size == 3
+}
+
+test "a room's reading follows its gas" {
+  var played = Game.new(:bare, 1)
+  middle = cell_at(8, 8)
+  played.build_walls(lattice.ring(middle, 3))
+  played.candle = geometry.center_of(middle)
+  run(edit played, 150)
+  expect played.survey.readings().has(survey.Reading { at: middle, degrees: 75 })
 }
 
 test "tearing down a door and building it again doesn't wipe its tape" {
@@ -112,6 +152,22 @@ test "another try keeps the walls and the orders, and starts all else afresh" {
   keeper = next.hall.fixtures.demon(:maxwell)
   expect next.hall.plan == played.hall.plan and next.ticks == 0
   expect (keeper.rule, keeper.wipes_when_full, keeper.decisions) == (:pump, false, 0)
+}
+
+test "each try has its own gas" {
+  played = Game.new(:bare, 1)
+  expect played.again(2).hall.particles != played.again(3).hall.particles
+}
+
+test "a hall that's walled up as far as it can be still has its gas, and can be tried again" {
+  var played = Game.new(:bare, 1)
+  played.build_walls(lattice.cells_where(_ => true))
+  run(edit played, 3)
+  open = lattice.cells_where(cell => played.hall.plan.at(cell) == :floor)
+  expect open.size < 10
+  for gas in [played.hall.particles, played.again(2).hall.particles] {
+    expect gas.count(one => open.has(one.cell)) == 2400
+  }
 }
 
 test "the doors that a scene comes with keep more of the swan than plain walls would" {

@@ -16,3 +16,12 @@ test "no scene gives a demon two doors" {
   keepers = each(Scene.all).plan().doors().map(((_, door)) => door.keeper)
   expect Set.of(keepers).size == keepers.size
 }
+
+test "each room begins at its own temperature" {
+  var dice = random.new(1)
+  gas = Scene.nested.hall(Scene.nested.plan(), edit dice).particles
+  for (from, to, degrees) in [(0, 8, -18), (8, 15, 0), (15, 99, 20)] {
+    here = gas.filter(one => from < hops_between(one.cell, Scene.nested.swan) < to)
+    expect (100 * here.count(one => one.speed == :fast) / here.size - 25 - degrees).abs() <= 6
+  }
+}

@@ -34,6 +34,16 @@ test "ice gains heat by day, more in the sun, and none at night" {
   expect after_weather(corner, :fast, 1000, lit).gained == 0
 }
 
+test "the fifth day's sun is twice as strong as the first's" {
+  (first_noon, fifth_noon) = (400, 400 + 4 * sky.ticks_per_day)
+  (corner, lit) = (lattice.columns + 1, 21 * lattice.columns + 26)
+  expect 100 * 3 < after_weather(corner, :fast, fifth_noon, far_away).gained < 140 * 3
+
+  // About 30 in 100 stay slow on the first day, and so about 9 do on the fifth.
+  expect fast_count(after_weather(lit, :slow, first_noon, far_away)) < 80
+  expect fast_count(after_weather(lit, :slow, fifth_noon, far_away)) > 83
+}
+
 test "a candle heats what's under it, and nothing else" {
   cell = 21 * lattice.columns + 26
   var inside = Hall.new(

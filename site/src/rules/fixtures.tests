@@ -31,6 +31,11 @@ test "a door's own keeper sorts the particles that come from each side" {
   expect fixtures.demon(:maxwell).tape.is_empty()
 }
 
+test "a slanting way through a door counts as the straight way beside it does" {
+  ways = Heading.all.map(heading => plan.Door { keeper: :szilard, outside: :east }.way_of(heading))
+  expect ways == [:outward, :outward, :inward, :inward, :inward, :outward]
+}
+
 test "a door with a wall behind it is never asked" {
   var fixtures = Fixtures(), floor = plan_with(door)
   floor.set(here + 2, :wall)
