@@ -27,7 +27,7 @@ test "the furnace wipes only the tapes that it's asked to" {
   expect played.hall.fixtures.demon(:szilard).decisions > 96
 }
 
-test "the furnace wipes one tape in six ticks, and favors no demon when work is short" {
+test "the furnace wipes one tape in six ticks, and gets round to every demon" {
   var played = Game.new(:divided, 1)
   for tick in 1..=600 {
     before = played.hall.fixtures.furnace.spent
@@ -38,6 +38,24 @@ test "the furnace wipes one tape in six ticks, and favors no demon when work is 
 
   share = played.hall.fixtures.furnace.spent / 8
   expect Name.all.all(name => played.hall.fixtures.demon(name).wiped > share / 3)
+}
+
+test "when every tape is waiting, any of them may be wiped next" {
+  var played = Game.new(:divided, 1)
+  for name in Name.all { played.instruct(name, :sort, wipes_when_full: false) }
+  run(edit played, 300)
+  for name in Name.all { played.instruct(name, :sort, wipes_when_full: true) }
+
+  var chosen = Set<Name>()
+  for seed in 0..80 {
+    var trial = Game { ..played, dice: random.new(seed) }
+    trial.wipe_a_full_tape()
+    awake = Name.all.filter(name => not trial.hall.fixtures.demon(name).is_full())
+    expect awake.size == 1
+    chosen.add(awake[0])
+  }
+
+  expect chosen.size == 8
 }
 
 fn cell_at(column: Int, row: Int) -> Cell { row * lattice.columns + column }

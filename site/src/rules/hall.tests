@@ -122,6 +122,15 @@ test "pairs that meet head on swerve to each side about as often" {
   }
 }
 
+test "a new swan slows about two in five of the fast particles that strike it" {
+  var floor = Plan()
+  floor.set(middle + 1, :plinth)
+  var hall =
+    Hall.new(floor, List.filled(100, Particle { cell: middle, heading: :east, speed: :fast }))
+  run(edit hall, 1, wipes: false)
+  expect 26 < hall.particles.count(one => one.speed == :slow) < 56
+}
+
 test "a closed room keeps its gas" {
   var hall = nested_rooms(none)
   before = (inner_gas(hall).size, energy_of(inner_gas(hall)))
