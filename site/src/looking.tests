@@ -60,6 +60,16 @@ pub fn drag(tab: BrowserTab, from: Vec2, to: Vec2) {
 
 pub fn press(tab: BrowserTab, at: Vec2) { drag(tab, at, at) }
 
+pub fn touch(tab: BrowserTab, at: Vec2, finger: Int) {
+  (x, y) = pixels_to(tab, at)
+  tab.finger_down(css("canvas"), x, y, finger: finger)
+}
+
+pub fn slide(tab: BrowserTab, to: Vec2, finger: Int) {
+  (x, y) = pixels_to(tab, to)
+  tab.finger_move(css("canvas"), x, y, finger: finger)
+}
+
 pub fn color_at(tab: BrowserTab, at: Vec2) -> TestColor {
   (x, y) = pixels_to(tab, at)
   tab.color_at(css("canvas"), x, y)
