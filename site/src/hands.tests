@@ -80,3 +80,18 @@ test "a finger does what the mouse would, whatever other fingers do meanwhile" {
   )
   expect by_fingers == outcome_by_mouse(tool)
 }
+
+test "one finger can wipe a tape while another holds the candle" {
+  set_time_limit(8m)
+  tab = open_hall()
+  tab.click("Candle")
+  touch(tab, spot(17, 21), 1)
+  wait(1s)
+  touch(tab, spot(17, 11), 2)
+  tab.finger_up(finger: 2)
+  expect tab.count(css(".roster li:first-child .tape :is(.hot, .cold)")) == 0
+  expect not tab.is_visible("2,400 particles · 0 squares wiped")
+
+  wait(3s)
+  expect tab.texts(css("dd"))[1] == "0°"
+}

@@ -18,33 +18,39 @@ pub table Tool | title: Str | hint: Str {
 
 pub var tool = Tool.room
 
-// Where the pointer is on the floor, and where it was pressed if it's being dragged.
-var pointer: Vec2? = none
-var anchor: Vec2? = none
+// A stroke belongs to the pointer that began it, since there may be several fingers on the hall.
+data Stroke { holder: Int, from: Vec2 }
+
+// Where the tool is on the floor, and the stroke that it's making if it's pressed.
+var place: Vec2? = none
+var stroke: Stroke? = none
 
 pub fn choose(chosen: Tool) {
   @tool = chosen
   let_go()
 }
 
+// A door can be pressed at any time, even while another finger holds the candle.
 pub fn press(event: PointerEvent) {
   if event.button != 0 { return }
   at = place_of(event)
-  @pointer = at
   if door_under(at) is some((_, keeper)) { return session.wipe(keeper) }
+  if is_held_by_other(event.id) { return }
 
-  @anchor = at
+  (@place, @stroke) = (at, Stroke { holder: event.id, from: at })
   apply(at, at)
 }
 
 pub fn move(event: PointerEvent) {
+  if is_held_by_other(event.id) { return }
   at = place_of(event)
-  if @anchor is not none { apply(@pointer else at, at) }
-  @pointer = at
+  if @stroke is not none { apply(@place else at, at) }
+  @place = at
 }
 
 pub fn release(event: PointerEvent) {
-  (from, to) = (@anchor else return, place_of(event))
+  if is_held_by_other(event.id) { return }
+  (from, to) = (@stroke?.from else return, place_of(event))
   let_go()
   match @tool {
     :room | :wall => session.build_walls(walls_between(from, to))
@@ -53,13 +59,16 @@ pub fn release(event: PointerEvent) {
   }
 }
 
-pub fn withdraw() {
-  @pointer = none
+pub fn withdraw(event: PointerEvent) {
+  if is_held_by_other(event.id) { return }
+  @place = none
   let_go()
 }
 
+fn is_held_by_other(pointer: Int) -> Bool { @stroke is some(held) and held.holder != pointer }
+
 fn let_go() {
-  @anchor = none
+  @stroke = none
   session.hold_candle(none)
 }
 
@@ -71,13 +80,13 @@ fn apply(from: Vec2, to: Vec2) {
 
 // What letting go would do now, or else what a press would.
 pub fn preview() -> Sketch? {
-  at = try @pointer
-  if @anchor is none and door_under(at) is some((cell, _)) {
+  at = try @place
+  if @stroke is none and door_under(at) is some((cell, _)) {
     return :ring(center_of(cell), tape_radius + 0.5)
   }
 
   match @tool {
-    :room | :wall => :walls(walls_between(@anchor else at, at), is_firm: @anchor is not none)
+    :room | :wall => :walls(walls_between(@stroke?.from else at, at), is_firm: @stroke is not none)
     :door => :ring(center_of(try drafting.door_site(session.current.hall.plan, at)), tape_radius)
     :erase => :ring(center_of(cell_near(at)), 1.5)
     :candle => none

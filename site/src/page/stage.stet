@@ -55,8 +55,8 @@ pub view Stage() {
         on.pointerdown={hand.press(event)}
         on.pointermove={hand.move(event)}
         on.pointerup={hand.release(event)}
-        on.pointercancel={hand.withdraw()}
-        on.pointerleave={hand.withdraw()}
+        on.pointercancel={hand.withdraw(event)}
+        on.pointerleave={hand.withdraw(event)}
       ></canvas>
       if @has_gpu == false {
         <p class="notice">"This page needs WebGPU."</p>
