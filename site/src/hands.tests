@@ -28,57 +28,62 @@ fn run_a_second(tab: BrowserTab) {
 
 // All that the page says after a stroke that's held for a second at its end. The gas runs on after
 // it, so a wall or a candle that's out of place changes the figures.
-fn outcome(tool: Tool, draw: fn(BrowserTab), let_go: fn(BrowserTab)) -> Text {
-  tab = open_hall()
+fn outcome(tab: BrowserTab, tool: Tool, draw: fn(), let_go: fn()) -> Text {
+  tab.set_frame_rate(4)
+  tab.reload()
   tab.click("Pause")
   tab.click(tool.title)
-  draw(tab)
+  draw()
   run_a_second(tab)
-  let_go(tab)
+  let_go()
   run_a_second(tab)
-  shown = tab.screen()
-  tab.close()
-  shown
+  tab.screen()
 }
 
-fn outcome_by_mouse(tool: Tool) -> Text {
+fn outcome_by_mouse(tab: BrowserTab, tool: Tool) -> Text {
   outcome(
+    tab,
     tool,
-    tab => {
+    () => {
       point_at(tab, stroke_from)
       tab.pointer_down()
       point_at(tab, stroke_to)
     },
-    tab => tab.pointer_up(),
+    () => tab.pointer_up(),
   )
 }
 
 test "each tool's stroke shows in what the page says" {
   set_time_limit(8m)
-  tool = each(Tool.all)
-  expect outcome_by_mouse(tool) != outcome(tool, _ => {}, _ => {})
+  tab = open_hall()
+  for tool in Tool.all {
+    expect outcome_by_mouse(tab, tool) != outcome(tab, tool, () => {}, () => {})
+  }
 }
 
 test "a finger does what the mouse would, whatever other fingers do meanwhile" {
   set_time_limit(8m)
-  tool = each(Tool.all)
-  by_fingers = outcome(
-    tool,
-    tab => {
-      touch(tab, stroke_from, 1)
-      touch(tab, spot(4, 4), 2)
-      slide(tab, spot(4, 36), 2)
-      tab.finger_up(finger: 2)
-      slide(tab, stroke_to, 1)
-      touch(tab, spot(4, 21), 3)
-    },
-    tab => {
-      tab.finger_up(finger: 1)
-      slide(tab, spot(12, 21), 3)
-      tab.finger_up(finger: 3)
-    },
-  )
-  expect by_fingers == outcome_by_mouse(tool)
+  tab = open_hall()
+  for tool in Tool.all {
+    by_fingers = outcome(
+      tab,
+      tool,
+      () => {
+        touch(tab, stroke_from, 1)
+        touch(tab, spot(4, 4), 2)
+        slide(tab, spot(4, 36), 2)
+        tab.finger_up(finger: 2)
+        slide(tab, stroke_to, 1)
+        touch(tab, spot(4, 21), 3)
+      },
+      () => {
+        tab.finger_up(finger: 1)
+        slide(tab, spot(12, 21), 3)
+        tab.finger_up(finger: 3)
+      },
+    )
+    expect by_fingers == outcome_by_mouse(tab, tool)
+  }
 }
 
 test "one finger can wipe a tape while another holds the candle" {
