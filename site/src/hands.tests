@@ -100,3 +100,24 @@ test "one finger can wipe a tape while another holds the candle" {
   wait(3s)
   expect tab.texts(css("dd"))[1] == "0°"
 }
+
+fn press_often(tab: BrowserTab, key: Str, times: Int) {
+  for _ in 0..times { tab.press(key) }
+}
+
+test "a player with only a keyboard can put the swan in a room, and give that a door" {
+  set_time_limit(8m)
+  tab = open_hall()
+  tab.type("Scene", "The bare hall")
+  press_often(tab, "tab", 4)
+  expect tab.is_focused(css("canvas"))
+
+  press_often(tab, "left", 4)
+  tab.press("space")
+  expect tab.count(css(".reading")) == 2
+
+  tab.press("3")
+  press_often(tab, "up", 9)
+  tab.press("space")
+  expect tab.texts(css(".roster b")) == ["Maxwell"]
+}
