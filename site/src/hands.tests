@@ -121,3 +121,25 @@ test "a player with only a keyboard can put the swan in a room, and give that a 
   tab.press("space")
   expect tab.texts(css(".roster b")) == ["Maxwell"]
 }
+
+test "the keyboard does what the mouse would, with every tool" {
+  set_time_limit(8m)
+  tab = open_hall()
+  for tool in Tool.all {
+    by_keys = outcome(
+      tab,
+      tool,
+      () => {
+        // The keys begin in the middle of the hall, at column 26 of row 21.
+        tab.focus(css("canvas"))
+        press_often(tab, "up", 13)
+        press_often(tab, "right", 6)
+        tab.key_down("space")
+        press_often(tab, "right", 4)
+        tab.key_repeat("space")
+      },
+      () => tab.key_up("space"),
+    )
+    expect by_keys == outcome_by_mouse(tab, tool)
+  }
+}
