@@ -38,6 +38,7 @@ canvas { position: absolute; width: 100%; height: 100%; border-radius: 0.5rem; c
 .label { position: absolute; translate: -50% -50%; white-space: nowrap; pointer-events: none; user-select: none; }
 .reading { padding: 0.15em 0.55em; border-radius: 1em; font-size: max(1.7cqw, 10px); font-weight: 600; font-variant-numeric: tabular-nums; background: #07060cb0; }
 .name { padding: 0.1em 0.5em; border-radius: 1em; font-size: max(1.05cqw, 7px); color: var(--keeper); background: #07060cb0; }
+.cursor { width: 2cqw; aspect-ratio: 1; border: 2px solid white; border-radius: 50%; box-shadow: 0 0 0 2px var(--night); }
 .notice { position: absolute; top: 50%; left: 50%; translate: -50% -50%; padding: 1.25rem 1.75rem; border: 1px solid var(--line); border-radius: 0.75rem; text-align: center; background: #100e19ee; }
 .ending { top: 4%; translate: -50% 0; display: flex; flex-wrap: wrap; align-items: center; justify-content: center; gap: 0.5rem 1rem; width: max-content; max-width: 94%; padding: 0.6rem 1rem; }
 .ending p { margin: 0; font: 1.15rem var(--font-heading); }

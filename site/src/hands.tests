@@ -1,6 +1,6 @@
 // Tests of the ways to work in the hall, other than with one mouse.
 import test_tabs { BrowserTab, css, wait }
-import ./looking { open_hall, point_at, slide, spot, touch }
+import ./looking { open_hall, place_of, point_at, slide, spot, touch }
 import ./page/hand { Tool }
 
 with test_tabs
@@ -142,4 +142,28 @@ test "the keyboard does what the mouse would, with every tool" {
     )
     expect by_keys == outcome_by_mouse(tab, tool)
   }
+}
+
+test "Space builds nothing until an arrow shows the cursor, which stays in the hall" {
+  set_time_limit(8m)
+  tab = open_hall()
+  tab.type("Scene", "The bare hall")
+  tab.press_in(css("canvas"), "space")
+  expect tab.count(css(".cursor")) == 0 and tab.count(css(".reading")) == 1
+
+  press_often(tab, "down", 23)
+  tab.press("left")
+  expect (place_of(tab, css(".cursor")) - spot(25, 42)).length() < 0.2
+}
+
+test "a stroke is dropped if the focus leaves the hall" {
+  set_time_limit(8m)
+  tab = open_hall()
+  tab.click("Candle")
+  tab.focus(css("canvas"))
+  press_often(tab, "left", 9)
+  tab.key_down("space")
+  tab.focus("Hurry")
+  wait(4s)
+  expect tab.count(css(".cursor")) == 0 and tab.texts(css("dd"))[1].starts_with("−1")
 }

@@ -1,5 +1,5 @@
-// The tool in the player's hand, and what the pointer does with it.
-import shading { Vec2, vec2 }
+// The tool in the player's hand, and what a pointer or the keyboard does with it.
+import shading { Vec2 }
 import ../draw/doors { tape_radius }
 import ../draw/sketch { Sketch }
 import ../play/drafting
@@ -18,8 +18,11 @@ pub table Tool | title: Str | hint: Str {
 
 pub var tool = Tool.room
 
-// A stroke belongs to the pointer that began it, since there may be several fingers on the hall.
-data Stroke { holder: Int, from: Vec2 }
+// The mouse and each finger is a pointer, with a number of its own.
+pub type Holder = pointer(Int) | keyboard
+
+// A stroke belongs to whichever of those began it, and the others can't move it or end it.
+data Stroke { holder: Holder, from: Vec2 }
 
 // Where the tool is on the floor, and the stroke that it's making if it's pressed.
 var place: Vec2? = none
@@ -31,26 +34,23 @@ pub fn choose(chosen: Tool) {
 }
 
 // A door can be pressed at any time, even while another finger holds the candle.
-pub fn press(event: PointerEvent) {
-  if event.button != 0 { return }
-  at = place_of(event)
+pub fn press(holder: Holder, at: Vec2) {
   if door_under(at) is some((_, keeper)) { return session.wipe(keeper) }
-  if is_held_by_other(event.id) { return }
+  if is_held_by_other(holder) { return }
 
-  (@place, @stroke) = (at, Stroke { holder: event.id, from: at })
+  (@place, @stroke) = (at, Stroke { holder, from: at })
   apply(at, at)
 }
 
-pub fn move(event: PointerEvent) {
-  if is_held_by_other(event.id) { return }
-  at = place_of(event)
-  if @stroke is not none { apply(@place else at, at) }
-  @place = at
+pub fn move(holder: Holder, to: Vec2) {
+  if is_held_by_other(holder) { return }
+  if @stroke is not none { apply(@place else to, to) }
+  @place = to
 }
 
-pub fn release(event: PointerEvent) {
-  if is_held_by_other(event.id) { return }
-  (from, to) = (@stroke?.from else return, place_of(event))
+pub fn release(holder: Holder, to: Vec2) {
+  if is_held_by_other(holder) { return }
+  from = @stroke?.from else return
   let_go()
   match @tool {
     :room | :wall => session.build_walls(walls_between(from, to))
@@ -59,13 +59,13 @@ pub fn release(event: PointerEvent) {
   }
 }
 
-pub fn withdraw(event: PointerEvent) {
-  if is_held_by_other(event.id) { return }
+pub fn withdraw(holder: Holder) {
+  if is_held_by_other(holder) { return }
   @place = none
   let_go()
 }
 
-fn is_held_by_other(pointer: Int) -> Bool { @stroke is some(held) and held.holder != pointer }
+fn is_held_by_other(holder: Holder) -> Bool { @stroke is some(held) and held.holder != holder }
 
 fn let_go() {
   @stroke = none
@@ -91,12 +91,6 @@ pub fn preview() -> Sketch? {
     :erase => :ring(center_of(cell_near(at)), 1.5)
     :candle => none
   }
-}
-
-fn place_of(event: PointerEvent) -> Vec2 {
-  geometry.from_canvas(
-    vec2(F32(event.x / max(event.width, 1.0)), F32(event.y / max(event.height, 1.0)))
-  )
 }
 
 // The door whose tape a press here would wipe. A wall or the eraser has to be able to reach a door.

@@ -44,6 +44,10 @@ pub view Help() {
     <dialog.Dialog class="help" aria-label="Help" on.close={@is_open = false}>
       <h2>"How it works"</h2>
       <Explanation/>
+      <p>
+        "To play without a pointer, tab to the hall. The arrow keys move the tool, and it's "
+        "pressed for as long as you hold Space."
+      </p>
       <shortcuts.Sheet commands={@commands}/>
       <footer>
         <button class="primary" on.click={@is_open = false}>"Back to the hall"</button>

@@ -2,11 +2,12 @@
 import browser
 import gpu
 import graphics
-import shading { Vec2 }
+import shading { Vec2, vec2 }
 import ../draw/doors
 import ../draw/motion { Motion }
 import ../draw/picture
 import ../play/geometry
+import ./cursor
 import ./hand
 import ./session
 import ./wording
@@ -45,19 +46,36 @@ task animate {
   }
 }
 
+fn place_of(event: PointerEvent) -> Vec2 {
+  geometry.from_canvas(
+    vec2(F32(event.x / max(event.width, 1.0)), F32(event.y / max(event.height, 1.0)))
+  )
+}
+
+fn press(event: PointerEvent) {
+  if event.button != 0 { return }
+  cursor.hide()
+  hand.press(:pointer(event.id), place_of(event))
+}
+
 pub view Stage() {
   <div class="stage">
     <div class="hall">
       <canvas
-        role="img"
+        role="application"
+        tabindex="0"
         aria-label="A hall of fast red and slow blue particles, where demons guard an ice swan"
         on.mount={@screen = element}
-        on.pointerdown={hand.press(event)}
-        on.pointermove={hand.move(event)}
-        on.pointerup={hand.release(event)}
-        on.pointercancel={hand.withdraw(event)}
-        on.pointerleave={hand.withdraw(event)}
+        on.pointerdown={press(event)}
+        on.pointermove={hand.move(:pointer(event.id), place_of(event))}
+        on.pointerup={hand.release(:pointer(event.id), place_of(event))}
+        on.pointercancel={hand.withdraw(:pointer(event.id))}
+        on.pointerleave={hand.withdraw(:pointer(event.id))}
+        on.keydown={cursor.key_down(event)}
+        on.keyup={cursor.key_up(event)}
+        on.blur={cursor.hide()}
       ></canvas>
+      if cursor.place is some(at) { <Label at={at}><div class="cursor"></div></Label> }
       if @has_gpu == false {
         <p class="notice">"This page needs WebGPU."</p>
       } else {
