@@ -421,3 +421,11 @@ test "labels lie over what they name, and a ring shows where a door would go" {
   take_picture(tab)
   expect tape_colors(tab, spot(40, 5)).count(is_ivory) > 20
 }
+
+test "holding P pauses the clock, and leaves it paused" {
+  tab = open_tab("/")
+  tab.key_down("p")
+  tab.key_repeat("p")
+  tab.key_up("p")
+  expect tab.attribute("Pause", "aria-pressed") == "true"
+}
