@@ -429,3 +429,14 @@ test "holding P pauses the clock, and leaves it paused" {
   tab.key_up("p")
   expect tab.attribute("Pause", "aria-pressed") == "true"
 }
+
+test "a key that's held does just what a tap of it does" {
+  key = each("abcdefghijklmnopqrstuvwxyz0123456789".chars.map(letter => "{letter}"))
+  (tapped, held) = (open_tab("/"), open_tab("/"))
+  tapped.press(key)
+  held.key_down(key)
+  for _ in 0..2 {
+    held.key_repeat(key)
+    expect held.screen() == tapped.screen()
+  }
+}
