@@ -23,6 +23,7 @@ live commands = Tool.all.map(tool => Command {
   ]
 
 pub fn press(event: KeyEvent) {
+  if event.repeat { return }
   match @listener.press(event, @commands) else return {
     :choose(tool) => hand.choose(tool)
     :pause => session.toggle_pause()
