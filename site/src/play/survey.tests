@@ -1,3 +1,4 @@
+import random
 import ../rules/particle { Particle, Speed }
 
 const middle: Cell = 21 * lattice.columns + 26
@@ -18,4 +19,24 @@ test "each room has its own temperature, which doesn't blur through a wall" {
   for _ in 0..50 { survey.update(still) }
   expect survey.readings().map(reading => reading.degrees) == [75, -5, none]
   expect survey.air[middle + 4].total > survey.air[middle - 4].total * 5
+}
+
+// The readings of a closed room with this gas in it, at each of 200 ticks.
+fn readings_of_room(radius: Int, speeds: [Speed]) -> List<Int?> {
+  var floor = Plan(), dice = random.new(1)
+  for cell in lattice.ring(middle, radius) { floor.set(cell, :wall) }
+  var inside =
+    Hall.new(floor, speeds.map(speed => Particle { cell: middle, heading: :east, speed }))
+  var survey = Survey.new(inside), seen = List<Int?>()
+  for _ in 0..200 {
+    inside.step(edit dice)
+    survey.update(inside)
+    seen.push(survey.readings()[1].degrees)
+  }
+
+  seen
+}
+
+test "a room isn't empty while it has one particle left" {
+  expect readings_of_room(5, [:fast]).count(degrees => degrees is none) == 0
 }
