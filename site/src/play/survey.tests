@@ -40,3 +40,10 @@ fn readings_of_room(radius: Int, speeds: [Speed]) -> List<Int?> {
 test "a room isn't empty while it has one particle left" {
   expect readings_of_room(5, [:fast]).count(degrees => degrees is none) == 0
 }
+
+test "a closed room always reads its own temperature, however little gas it has" {
+  (slow, fast) = (each(0..=3), each(0..=3))
+  speeds = List.filled(slow, Speed.slow) + List.filled(fast, Speed.fast)
+  expected: Int? = if speeds.is_empty() { none } else { (200 * fast / speeds.size + 1) / 2 - 25 }
+  for degrees in readings_of_room(each(3, 12), speeds) { expect degrees == expected }
+}
