@@ -65,7 +65,9 @@ fn Survey.around(self, cell: Cell, floor: Plan) -> Air {
 pub fn Survey.readings(self) -> List<Reading> {
   @rooms.filter(room => room.cells.size >= 15).map(room => {
     sum = total_in(room, @air)
-    degrees = if sum.total < 1 { none } else { sum.degrees().round().to_int() }
+
+    // The sum is an average, which may fall just short of the particles that are there.
+    degrees = if sum.total.round() == 0 { none } else { sum.degrees().round().to_int() }
     Reading { at: room.clearing, degrees }
   })
 }
