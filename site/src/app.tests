@@ -440,3 +440,9 @@ test "a key that's held does just what a tap of it does" {
     expect held.screen() == tapped.screen()
   }
 }
+
+test "a saved time is shown, however large it is" {
+  tab = open_tab("/")
+  tab.store(:local, "records", `{"ticks":{"icehouse":9223372036854775807}}`)
+  expect tab.texts(css(".record")) == ["Your best here: Day 7686143364045647, 18:00"]
+}
