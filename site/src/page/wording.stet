@@ -12,7 +12,11 @@ pub fn signed(amount: Int) -> Text {
   "{if amount < 0 { "−" } else { "+" }} {amount.abs().with_commas()}"
 }
 
-pub fn time(ticks: Int) -> Text { "Day {sky.day_at(ticks)}, {sky.clock_at(ticks)}" }
+pub fn time(ticks: Int) -> Text {
+  claim never panics  // A saved time can be any number at all.
+
+  "Day {sky.day_at(ticks)}, {sky.clock_at(ticks)}"
+}
 
 expect [-7, 0, 31].map(degrees) == ["−7°", "0°", "31°"]
 expect room_temperature(none) == "empty"
