@@ -15,10 +15,14 @@ const patch_size = vec2(6, 8.5)
 // `daylight` runs from 0.0 at night to 1.0 at midday. `power` is 1.0 on the first day.
 pub data Sky { daylight: F32, power: F32, patch_center: Vec2, slant: F32 }
 
-// A game begins at sunrise on day 1.
-fn minutes_at(ticks: Int) -> Int { sunrise_minute + ticks * minutes_per_day / ticks_per_day }
+// A game begins at sunrise on day 1. These minutes count from the midnight before the last sunrise.
+fn minutes_at(ticks: Int) -> Int {
+  sunrise_minute + ticks % ticks_per_day * minutes_per_day / ticks_per_day
+}
 
-pub fn day_at(ticks: Int) -> Int { 1 + minutes_at(ticks) / minutes_per_day }
+pub fn day_at(ticks: Int) -> Int {
+  1 + ticks / ticks_per_day + minutes_at(ticks) / minutes_per_day
+}
 
 // The time of day, to the last half hour.
 pub fn clock_at(ticks: Int) -> Text {
