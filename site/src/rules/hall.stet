@@ -34,6 +34,15 @@ pub type Hall {
   }
   claim every method except [wind_furnace, warm_ice, set_speed] { @energy() == old @energy() }
   claim every method except [build] { @plan == old @plan }
+  // No gas gets past a wall or a door but by a hop, and nothing else takes a square of a tape.
+  claim every method except [step, move, build] {
+    every index, was in old @particles { @particles[index].cell == was.cell }
+  }
+  claim every method except [step, move, wipe] {
+    every name: Name {
+      @fixtures.demon(name).tape == (old @fixtures).demon(name).tape
+    }
+  }
 
 pub fn energy_of(particles: [Particle]) -> Int { particles.sum(one => one.energy()) }
 
