@@ -6,7 +6,7 @@ import ../rules/fixtures { Fixtures }
 import ../rules/furnace
 import ../rules/hall { Hall }
 import ../rules/lattice { Cell, Heading, hops_between }
-import ../rules/plan { Door, Plan }
+import ../rules/plan { Door, Plan, Tile }
 import ./drafting
 import ./geometry
 import ./scene { Scene }
@@ -56,6 +56,10 @@ pub type Game {
       now == was or not (now.is_permanent() or was.is_permanent())
     }
   }
+  // Only the eraser takes a wall away, or takes a door from its demon.
+  claim every method except [tear_down] {
+    every cell: Cell { still_stands(@hall.plan.at(cell), (old @hall.plan).at(cell)) }
+  }
   claim every method {
     if (old @hall.plan).gives_no_demon_two_doors() { @hall.plan.gives_no_demon_two_doors() }
   }
@@ -69,6 +73,15 @@ pub type Game {
       and @hall.fixtures.furnace.supplied() == (old @hall.fixtures.furnace).supplied()
       and @hall.fixtures.ice == old @hall.fixtures.ice
   }
+
+// A wall may have been given a door, and a door may have been turned.
+spec fn still_stands(now: Tile, was: Tile) -> Bool {
+  match was {
+    :wall => now is :wall | :door(_)
+    :door(door) => now is :door(kept) and kept.keeper == door.keeper
+    else => true
+  }
+}
 
 pub fn Game.new(scene: Scene, seed: Int) -> Game { Game.on_plan(scene, scene.plan(), seed) }
 
@@ -179,6 +192,10 @@ pub fn Game.build_walls(edit self, cells: [Cell]) {
 
 // Only walls and doors can be torn down.
 pub fn Game.tear_down(edit self, cells: [Cell]) {
+  claim every cell: Cell {
+    cells.has(cell) or still_stands(@hall.plan.at(cell), (old @hall.plan).at(cell))
+  }
+
   doomed = cells.filter(cell => @hall.plan.at(cell) is :wall | :door(_))
   for cell in doomed { _ = @hall.build(cell, :floor) }
   if not doomed.is_empty() { @follow_new_walls() }
