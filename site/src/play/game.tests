@@ -1,4 +1,5 @@
-import ../rules/demon { Way }
+import ../rules/demon { Square, Way }
+import ../rules/particle { Particle }
 
 fn run(edit played: Game, ticks: Int) {
   for _ in 0..ticks { played.tick() }
@@ -38,6 +39,43 @@ test "the furnace wipes one tape in six ticks, and gets round to every demon" {
 
   share = played.hall.fixtures.furnace.spent / 8
   expect Name.all.all(name => played.hall.fixtures.demon(name).wiped > share / 3)
+}
+
+// Whose door a particle came to in a tick, going only by where it was and how it ended up.
+fn keeper_met(floor: Plan, was: Particle, now: Particle) -> Name? {
+  if was.is_midway { return none }
+  heading = if now.cell == was.cell { now.heading.reversed() } else { now.heading }
+  ahead = try lattice.neighbor(was.cell, heading)
+  :door(door) = floor.at(ahead) else return none
+  if floor.at(was.cell) == :floor and floor.ahead(ahead, heading) == :floor {
+    door.keeper
+  } else {
+    none
+  }
+}
+
+test "a whole tick adds to each tape just what came to that door" {
+  var played = Game.new(each(Scene.icehouse, Scene.divided), 1)
+  for _ in 0..150 {
+    before = copy played.hall
+    played.tick()
+    var tapes = Name.all.map(name => {
+      was = before.fixtures.demon(name)
+      if played.hall.fixtures.demon(name).wiped == was.wiped { was.tape } else { List<Square>() }
+    })
+
+    for index, was in before.particles {
+      now = played.hall.particles[index]
+      edit tape = tapes[Int(keeper_met(before.plan, was, now) else continue)]
+      if tape.size < 48 {
+        tape.push(Square { speed: now.speed, was_admitted: now.cell != was.cell })
+      }
+    }
+
+    expect Name.all.map(name => played.hall.fixtures.demon(name).tape) == tapes
+  }
+
+  expect played.hall.fixtures.furnace.spent > 0
 }
 
 test "when every tape is waiting, any of them may be wiped next" {
