@@ -1,5 +1,5 @@
 import shading { Vec2, vec2 }
-import test_tabs { BrowserTab, css, open_tab, wait }
+import test_tabs { BrowserTab, becomes_true, css, open_tab, wait }
 import ./draw/gas
 import ./looking {
   color_at, drag, floor_color, is_blue, is_brass, is_gold, is_green, is_ice, is_ivory, is_red,
@@ -175,6 +175,39 @@ test "a full tape puts its demon to sleep, and wiping it turns 48 work into heat
   expect tape_colors(tab, door).any(is_green) and not tape_colors(tab, door).any(is_blue)
   heat = color_at(tab, spot(43, 32) + vec2(-0.7, -2.3))
   expect is_red(heat) and not is_gold(heat)
+}
+
+// How each square is drawn, on the first tape in the list.
+fn first_tape(tab: BrowserTab) -> List<Text?> {
+  List.filled_by(
+    48,
+    k => tab.attribute(css(".roster li:first-child i:nth-child({k + 1})"), "class"),
+  )
+}
+
+test "a demon whose door is erased comes back asleep, with the same 48 squares" {
+  set_time_limit(8m)
+  tab = open_hall()
+  when_full = "Wipe Maxwell's tape whenever it's full"
+  tab.click(when_full)
+  let_pass(tab, 12s)
+  tab.click("Pause")
+  expect tab.texts(css(".asleep b")).has("Maxwell")
+  tape = first_tape(tab)
+
+  tab.click(when_full)
+  tab.click("Erase")
+  press(tab, spot(17, 11))
+  expect not tab.texts(css(".roster b")).has("Maxwell")
+  tab.click("Pause")
+  let_pass(tab, 6s)
+  tab.click("Pause")
+  tab.click("Door")
+  press(tab, spot(21, 11))
+  expect tab.texts(css(".asleep b")).has("Maxwell") and first_tape(tab) == tape
+
+  tab.click("Pause")
+  expect becomes_true(5s, () => not tab.texts(css(".asleep b")).has("Maxwell"))
 }
 
 test "a wipe that the furnace can't pay for is refused, and the player is told" {

@@ -175,6 +175,24 @@ test "tearing down a door and building it again doesn't wipe its tape" {
   expect played.hall.fixtures.demon(:maxwell).tape == tape and tape.size > 5
 }
 
+test "a full tape waits for its demon to have a door again, and is then wiped for 48 work" {
+  var played = Game.new(:icehouse, 1)
+  for name in Name.all { played.instruct(name, :sort, wipes_when_full: false) }
+  run(edit played, 300)
+  tape = copy played.hall.fixtures.demon(:maxwell).tape
+  played.instruct(:maxwell, :sort, wipes_when_full: true)
+  played.tear_down([cell_at(17, 11)])
+  run(edit played, 60)
+  expect tape.size == 48 and played.hall.fixtures.demon(:maxwell).tape == tape
+  expect played.hall.fixtures.furnace.spent == 0
+
+  played.add_door(geometry.center_of(cell_at(20, 11)))
+  expect played.keepers().has(:maxwell) and played.hall.fixtures.demon(:maxwell).is_full()
+  run(edit played, 6)
+  expect played.hall.fixtures.demon(:maxwell).wiped == 48
+  expect played.hall.fixtures.furnace.spent == 48
+}
+
 test "no amount of building touches the frame, the plinth or the furnace" (
   strokes: List<(Cell, Cell, Bool)>,
 ) {
