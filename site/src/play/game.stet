@@ -39,6 +39,13 @@ pub type Game {
   claim every method except [wipe, wipe_a_full_tape, tick] {
     @hall.fixtures.remembers(old @hall.fixtures)
   }
+  // A demon with no door keeps every square of its tape, and none of the furnace's work goes on it.
+  claim every method {
+    every name: Name {
+      (now, was) = (@hall.fixtures.demon(name), (old @hall.fixtures).demon(name))
+      (old @hall.plan).gives_door_to(name) or (now.tape == was.tape and now.wiped == was.wiped)
+    }
+  }
   // What has melted stays melted, and once the swan is gone its time is fixed.
   claim every method { @hall.fixtures.ice.melted >= old @hall.fixtures.ice.melted }
   claim every method {
@@ -142,6 +149,15 @@ spec fn wipes_only_as_ordered(now: Fixtures, earlier: Fixtures) -> Bool {
 fn Game.wipe_a_full_tape(edit self) {
   claim wipes_only_as_ordered(@hall.fixtures, old @hall.fixtures)
 
+  // While a demon that has a door is waiting, and there's work to pay for it, no turn is wasted.
+  spec was = old @hall.fixtures
+  claim every name: Name {
+    is_waiting = was.demon(name).is_full() and was.demon(name).wipes_when_full
+    if is_waiting and @hall.plan.gives_door_to(name) and was.can_pay_to_wipe(name) {
+      @hall.fixtures.furnace.spent == was.furnace.spent + demon.tape_length
+    }
+  }
+
   waiting = Name.all.filter(name => {
     keeper = @hall.fixtures.demon(name)
     keeper.is_full() and keeper.wipes_when_full
@@ -154,6 +170,8 @@ fn Game.wipe_a_full_tape(edit self) {
 
 // The demons that have doors.
 pub fn Game.keepers(self) -> List<Name> {
+  claim every name: Name { result.has(name) == @hall.plan.gives_door_to(name) }
+
   doors = @hall.plan.doors()
   Name.all.filter(name => doors.any(((_, door)) => door.keeper == name))
 }

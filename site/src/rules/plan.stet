@@ -93,6 +93,10 @@ pub fn Plan.doors(self) -> List<(Cell, Door)> {
   doors
 }
 
+pub spec fn Plan.gives_door_to(self, name: Name) -> Bool {
+  any cell: Cell { @at(cell) is :door(door) and door.keeper == name }
+}
+
 pub spec fn Plan.gives_no_demon_two_doors(self) -> Bool {
   every here: Cell {
     every there: Cell {
