@@ -145,7 +145,8 @@ spec fn wipes_only_as_ordered(now: Fixtures, earlier: Fixtures) -> Bool {
   }
 }
 
-// The choice is random, so that no demon is always last when work is short.
+// The choice is random, so that no demon is always last when work is short. The order of a demon
+// that has no door waits until it has one.
 fn Game.wipe_a_full_tape(edit self) {
   claim wipes_only_as_ordered(@hall.fixtures, old @hall.fixtures)
 
@@ -158,7 +159,7 @@ fn Game.wipe_a_full_tape(edit self) {
     }
   }
 
-  waiting = Name.all.filter(name => {
+  waiting = @keepers().filter(name => {
     keeper = @hall.fixtures.demon(name)
     keeper.is_full() and keeper.wipes_when_full
   })
@@ -178,6 +179,7 @@ pub fn Game.keepers(self) -> List<Name> {
 
 // Returns false if the furnace has too little work to pay for it.
 pub fn Game.wipe(edit self, name: Name) -> Bool {
+  require @keepers().has(name)
   claim result == (old @hall.fixtures).can_pay_to_wipe(name)
   claim if result {
     @hall.fixtures.follows_wipe(old @hall.fixtures, name)

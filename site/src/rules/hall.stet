@@ -95,6 +95,13 @@ pub spec fn Hall.has_moved_fairly_since(self, earlier: Hall) -> Bool {
   }
 }
 
+// Nothing has been written on the tape of a demon that has no door.
+spec fn Hall.spares_idle_tapes(self, earlier: Hall) -> Bool {
+  every name: Name {
+    @plan.gives_door_to(name) or @fixtures.demon(name).tape == earlier.fixtures.demon(name).tape
+  }
+}
+
 spec fn count_asking(floor: Plan, particles: [Particle], name: Name) -> Int {
   particles.count(
     one => not one.is_midway and fixtures.door_ahead(floor, one.cell, one.heading)?.keeper == name
@@ -115,6 +122,7 @@ pub fn Hall.energy(self) -> Int { energy_of(@particles) + @fixtures.energy() }
 // One tick, in which the particles that share a cell collide, and then all of them move.
 pub fn Hall.step(edit self, edit dice: Rng) {
   claim @has_moved_fairly_since(old self)
+  claim @spares_idle_tapes(old self)
 
   @collide(edit dice)
   @move(edit dice)
@@ -161,6 +169,7 @@ fn Hall.collide(edit self, edit dice: Rng) {
 
 fn Hall.move(edit self, edit dice: Rng) {
   claim @has_moved_fairly_since(old self)
+  claim @spares_idle_tapes(old self)
 
   // Each particle that asks takes one square, until there are none left.
   claim every name: Name {
