@@ -1,5 +1,5 @@
 // Tests of the shortcuts and the help, wherever the focus is and whatever the window's size.
-import test_tabs { css, wait }
+import test_tabs { css, open_tab, wait }
 import ./looking { open_hall }
 
 with test_tabs
@@ -17,4 +17,21 @@ test "shortcuts work while a list has the focus, and leave its choice as it is" 
   tab.press_in("Scene", "h")
   expect tab.attribute("Hurry", "aria-pressed") == "true"
   expect tab.value("Scene") == "icehouse" and tab.texts(css("time")) == ["Day 1, 06:30"]
+}
+
+test "each shortcut does the same at every stop of the Tab key" {
+  set_time_limit(8m)
+  key = each("1", "2", "3", "4", "5", "p", "h", "?")
+  (plain, tabbed) = (open_tab("/"), open_tab("/"))
+
+  // This goes once round the page, whatever controls it has.
+  for _ in 0..tabbed.count(css("button, select, input, textarea, a, [tabindex]")) {
+    tabbed.press("tab")
+
+    // The second key changes the tool, so that the next stop has something to change back.
+    for pressed in [key, "escape", if key == "1" { "2" } else { "1" }] {
+      for tab in [plain, tabbed] { tab.press(pressed) }
+      expect tabbed.screen() == plain.screen()
+    }
+  }
 }
