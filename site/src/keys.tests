@@ -35,3 +35,11 @@ test "each shortcut does the same at every stop of the Tab key" {
     }
   }
 }
+
+test "the arrow keys still work each list" {
+  tab = open_tab("/")
+  tab.press_in("Maxwell's rule", "down")
+  expect tab.value("Maxwell's rule") == "vent"
+  tab.press_in("Scene", "down")
+  expect tab.value("Scene") == "divided" and tab.is_visible("8 of 8 have doors")
+}

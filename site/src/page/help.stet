@@ -23,8 +23,10 @@ live commands = Tool.all.map(tool => Command {
   ]
 
 pub fn press(event: KeyEvent) {
+  // The listener would leave a select its letters, as a text field's. This page has no real one.
+  pressed = @listener.press(KeyEvent { ..event, in_text_field: false }, @commands) else return
   if event.repeat { return }
-  match @listener.press(event, @commands) else return {
+  match pressed {
     :choose(tool) => hand.choose(tool)
     :pause => session.toggle_pause()
     :hurry => session.toggle_hurry()
