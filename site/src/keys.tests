@@ -1,5 +1,5 @@
 // Tests of the shortcuts and the help, wherever the focus is and whatever the window's size.
-import test_tabs { css, open_tab, wait }
+import test_tabs { BrowserTab, css, open_tab, wait }
 import ./looking { open_hall }
 
 with test_tabs
@@ -42,4 +42,24 @@ test "the arrow keys still work each list" {
   expect tab.value("Maxwell's rule") == "vent"
   tab.press_in("Scene", "down")
   expect tab.value("Scene") == "divided" and tab.is_visible("8 of 8 have doors")
+}
+
+const heading = css("dialog h2")
+
+// Whether all of the target is inside the dialog's box, and that's inside the window.
+fn is_in_sight(tab: BrowserTab, target: Str, window_height: Int) -> Bool {
+  (box, frame) = (tab.bounding_box(target), tab.bounding_box(css("dialog")))
+  0.0 <= frame.y <= box.y and box.y + box.height <= frame.y + frame.height <= F64(window_height)
+}
+
+test "in a short window, the help opens at its heading, by its button and by its key" {
+  tab = open_tab("/")
+  tab.resize(844, 390)
+  tab.click("How it works")
+  expect tab.texts(heading) == ["How it works"] and is_in_sight(tab, heading, 390)
+  tab.click("Back to the hall")
+  expect tab.count(css("dialog")) == 0
+
+  tab.press("?")
+  expect is_in_sight(tab, heading, 390)
 }
