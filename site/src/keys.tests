@@ -1,5 +1,5 @@
 // Tests of the shortcuts and the help, wherever the focus is and whatever the window's size.
-import test_tabs { BrowserTab, css, open_tab, wait }
+import test_tabs { BrowserTab, becomes_true, css, open_tab, wait }
 import ./looking { open_hall }
 
 with test_tabs
@@ -62,4 +62,29 @@ test "in a short window, the help opens at its heading, by its button and by its
 
   tab.press("?")
   expect is_in_sight(tab, heading, 390)
+}
+
+test "at any size the help opens at its heading, and scrolls and closes by pointer and by keyboard" {
+  set_time_limit(8m)
+  (width, height) = (each(320, 844, 1280), each(200, 390, 568, 800))
+  tab = open_tab("/")
+  tab.resize(width, height)
+  tab.click("How it works")
+  expect is_in_sight(tab, heading, height)
+  tab.scroll_by(css("dialog"), 0, 2000)
+  expect becomes_true(2s, () => is_in_sight(tab, "Back to the hall", height))
+  tab.click("Back to the hall")
+
+  tab.press("?")
+  expect is_in_sight(tab, heading, height)
+  tab.press("end")
+  expect becomes_true(2s, () => is_in_sight(tab, "Back to the hall", height))
+  tab.press("escape")
+
+  tab.press("?")
+  expect is_in_sight(tab, heading, height)
+  tab.press("tab")
+  expect tab.is_focused("Back to the hall") and is_in_sight(tab, "Back to the hall", height)
+  tab.press("enter")
+  expect tab.count(css("dialog")) == 0
 }
