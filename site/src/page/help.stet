@@ -45,7 +45,8 @@ pub view Help() {
   </button>
   if @is_open {
     <dialog.Dialog class="help" aria-label="Help" on.close={@is_open = false}>
-      <h2>"How it works"</h2>
+      // A dialog scrolls to its focus, which would otherwise be the button at the end.
+      <h2 tabindex="-1" autofocus>"How it works"</h2>
       <Explanation/>
       <p>
         "To play without a pointer, tab to the hall. The arrow keys move the tool, and it's "
