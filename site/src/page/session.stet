@@ -31,10 +31,12 @@ pub fn try_again() {
   @current = @current.again(@game_number)
 }
 
+// If another tab's save should undo this one's, the condition turns true again and mends it.
 task keep_record {
-  run while @current.is_over()
+  run while @current.earned() > (@record else 0)
+  restart on @current.scene, @current.earned()
 
-  (played, lasted) = (@current.scene, @current.lasted)
+  (played, lasted) = (@current.scene, @current.earned())
   @saved.change(it => it.enter(played, lasted))
 }
 

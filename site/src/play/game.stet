@@ -114,6 +114,16 @@ fn Game.on_plan(scene: Scene, floor: Plan, seed: Int) -> Game {
 
 pub fn Game.is_over(self) -> Bool { @hall.fixtures.ice.is_gone() }
 
+// The time that counts for a best. While the swan stands, it moves on only as the clock's reading
+// does, so that it needn't be saved at every tick.
+pub fn Game.earned(self) -> Int {
+  claim 0 <= result <= @lasted
+  claim if @is_over() { result == @lasted }
+  claim sky.day_at(result) == sky.day_at(@lasted) and sky.clock_at(result) == sky.clock_at(@lasted)
+
+  if @is_over() { @lasted } else { sky.start_of_reading(@lasted) }
+}
+
 pub fn Game.tick(edit self) {
   claim @ticks == old @ticks + 1 and (@lasted == @ticks) == not (old self).is_over()
   claim @hall.plan == old @hall.plan

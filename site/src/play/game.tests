@@ -20,6 +20,21 @@ test "with no walls, the swan melts on the first day" {
   expect played.hall.fixtures.ice.is_gone() and 300 < played.lasted < 1000
 }
 
+test "the time that's earned moves on just when the clock's reading does, until the swan goes" {
+  var played = Game.new(:bare, 1), expected = 0
+  for tick in 1..=1000 {
+    was_standing = not played.is_over()
+    played.tick()
+    if was_standing and (played.is_over() or sky.clock_at(tick) != sky.clock_at(tick - 1)) {
+      expected = tick
+    }
+
+    expect played.earned() == expected
+  }
+
+  expect played.is_over() and expected % 25 != 0
+}
+
 test "the furnace wipes only the tapes that it's asked to" {
   var played = Game.new(:icehouse, 1)
   played.hall.instruct(:maxwell, :sort, wipes_when_full: false)

@@ -5,6 +5,7 @@ import shading { Vec2, mix, saturate, sin, smoothstep, vec2 }
 import ../rules/temperature { Degrees }
 
 pub const ticks_per_day = 1200
+const ticks_per_half_hour = ticks_per_day / 48
 const minutes_per_day = 24 * 60
 const sunrise_minute = 6 * 60
 const daylight_ticks = 800
@@ -29,6 +30,9 @@ pub fn clock_at(ticks: Int) -> Text {
   minute = minutes_at(ticks) % minutes_per_day
   "{(minute / 60).zero_pad(2)}:{(minute % 60 / 30 * 30).zero_pad(2)}"
 }
+
+// The tick at which the clock came to read as it does at this one.
+pub fn start_of_reading(ticks: Int) -> Int { ticks - ticks % ticks_per_half_hour }
 
 // `moment` is a fraction of a tick, so that the picture can move smoothly between two of them.
 pub fn Sky.at(ticks: Int, moment: F32 = 0) -> Sky {
