@@ -22,7 +22,7 @@ pub table Scene | title: Str       | swan: Cell | furnace: Cell | work_per_tick:
 data Room { center: Cell, radius: Int, degrees: Degrees }
 
 // `degrees` is for the gas that's in none of the rooms. Each door comes with its way out.
-data Layout {
+data Design {
   degrees: Degrees,
   rooms: List<Room> = [],
   walls: List<Cell> = [],
@@ -32,18 +32,18 @@ data Layout {
 
 fn at(column: Int, row: Int) -> Cell { row * columns + column }
 
-fn Scene.layout(self) -> Layout {
+fn Scene.design(self) -> Design {
   match self {
     :icehouse => icehouse(@swan)
     :divided => divided()
     :nested => nested(@swan)
-    :bare => Layout { degrees: -10 }
+    :bare => Design { degrees: -10 }
   }
 }
 
 // A cold room, and a hot one whose door faces in.
-fn icehouse(swan: Cell) -> Layout {
-  Layout {
+fn icehouse(swan: Cell) -> Design {
+  Design {
     degrees: 20,
     rooms: [
       Room { center: swan, radius: 10, degrees: -14 },
@@ -60,9 +60,9 @@ fn icehouse(swan: Cell) -> Layout {
 }
 
 // The thought experiment itself: one wall, with the same gas on both sides of it.
-fn divided() -> Layout {
+fn divided() -> Design {
   wall = List.filled_by(lattice.rows - 2, k => at(27 - k / 2, k + 1))
-  Layout {
+  Design {
     degrees: 8,
     walls: wall,
     doors: List.filled_by(8, k => (wall[2 + 5 * k], Heading.east)),
@@ -71,8 +71,8 @@ fn divided() -> Layout {
 }
 
 // The inner doors pass heat to the outer ones.
-fn nested(swan: Cell) -> Layout {
-  Layout {
+fn nested(swan: Cell) -> Design {
+  Design {
     degrees: 20,
     rooms: [
       Room { center: swan, radius: 8, degrees: -18 },
@@ -104,18 +104,18 @@ fn windows_from(first_column: Int) -> List<Cell> {
 }
 
 pub fn Scene.plan(self) -> Plan {
-  layout = @layout()
+  design = @design()
   var floor = Plan()
-  lay(edit floor, layout.walls, :wall)
-  for room in layout.rooms {
+  lay(edit floor, design.walls, :wall)
+  for room in design.rooms {
     lay(edit floor, lattice.ring(room.center, room.radius), :wall)
   }
 
-  for k, (cell, outside) in layout.doors {
+  for k, (cell, outside) in design.doors {
     floor.set(cell, :door(Door { keeper: Name.all[k], outside }))
   }
 
-  lay(edit floor, windows_from(layout.first_window_column), :window)
+  lay(edit floor, windows_from(design.first_window_column), :window)
   lay(edit floor, lattice.disc(@swan, plinth_radius), :plinth)
   lay(edit floor, lattice.disc(@furnace, furnace_radius), :furnace)
   floor
@@ -123,14 +123,14 @@ pub fn Scene.plan(self) -> Plan {
 
 // Fills a plan with this scene's gas. It may be one that the player has changed.
 pub fn Scene.hall(self, floor: Plan, edit dice: Rng) -> Hall {
-  Hall.new(floor, @layout().scatter_gas(floor, edit dice))
+  Hall.new(floor, @design().scatter_gas(floor, edit dice))
 }
 
 fn lay(edit floor: Plan, cells: [Cell], tile: Tile) {
   for cell in cells { floor.set(cell, tile) }
 }
 
-fn Layout.scatter_gas(self, floor: Plan, edit dice: Rng) -> List<Particle> {
+fn Design.scatter_gas(self, floor: Plan, edit dice: Rng) -> List<Particle> {
   open = lattice.cells_where(cell => floor.at(cell) == :floor)
   List.filled_by(particle_count, _ => {
     cell = open[dice.below(open.size)]
