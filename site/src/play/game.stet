@@ -9,6 +9,7 @@ import ../rules/lattice { Cell, Heading, hops_between }
 import ../rules/plan { Door, Plan, Tile }
 import ./drafting
 import ./geometry
+import ./layout { Layout }
 import ./scene { Scene }
 import ./sky { Sky }
 import ./survey { Survey }
@@ -57,12 +58,7 @@ pub type Game {
       and @hall.opening_energy == old @hall.opening_energy
   }
   // Nothing is built over the frame, the windows, the plinth or the furnace.
-  claim every method {
-    every cell: Cell {
-      (now, was) = (@hall.plan.at(cell), (old @hall.plan).at(cell))
-      now == was or not (now.is_permanent() or was.is_permanent())
-    }
-  }
+  claim every method { @hall.plan.has_permanent_tiles_of(old @hall.plan) }
   // Only the eraser takes a wall away, or takes a door from its demon.
   claim every method except [tear_down] {
     every cell: Cell { still_stands(@hall.plan.at(cell), (old @hall.plan).at(cell)) }
@@ -97,10 +93,43 @@ pub fn Game.again(self, seed: Int) -> Game {
   claim result.scene == @scene and result.hall.plan == @hall.plan and result.ticks == 0
   claim result.hall.fixtures.has_orders_of(@hall.fixtures)
 
-  var next = Game.on_plan(@scene, @hall.plan, seed)
+  Game.on_layout(@scene, @layout(), seed)
+}
+
+// A new game on a layout that was saved, or on the scene's own if that one doesn't fit.
+pub fn Game.restore(scene: Scene, saved: Layout, seed: Int) -> Game {
+  spec floor = result.hall.plan
+  claim result.scene == scene and result.ticks == 0
+
+  // What the player built comes back exactly.
+  claim if saved.fits(scene.plan()) {
+    saved.has_orders_of(result.hall.fixtures)
+      and (floor == saved.plan or not saved.plan.has_one_sided_doors())
+  }
+
+  // Whatever was saved, the hall is sound.
+  claim floor == scene.plan()
+    or (floor.has_permanent_tiles_of(scene.plan())
+      and floor.gives_no_demon_two_doors()
+      and floor.has_one_sided_doors()
+      and any cell: Cell { floor.at(cell) == :floor })
+
+  if not saved.fits(scene.plan()) { return Game.new(scene, seed) }
+  var next = Game.on_layout(scene, saved, seed)
+
+  // Only a layout that was written by hand can have a door that this turns.
+  next.follow_new_walls()
+  next
+}
+
+fn Game.on_layout(scene: Scene, built: Layout, seed: Int) -> Game {
+  claim result.scene == scene and result.hall.plan == built.plan and result.ticks == 0
+  claim built.has_orders_of(result.hall.fixtures)
+
+  var next = Game.on_plan(scene, built.plan, seed)
   for name in Name.all {
-    keeper = @hall.fixtures.demon(name)
-    next.instruct(name, keeper.rule, keeper.wipes_when_full)
+    orders = built.orders_for(name)
+    next.instruct(name, orders.rule, orders.wipes_when_full)
   }
 
   next
@@ -111,6 +140,8 @@ fn Game.on_plan(scene: Scene, floor: Plan, seed: Int) -> Game {
   opening = scene.hall(floor, edit dice)
   Game { scene, survey: Survey.new(opening), hall: opening, dice }
 }
+
+pub fn Game.layout(self) -> Layout { Layout(@hall.plan, @hall.fixtures) }
 
 pub fn Game.is_over(self) -> Bool { @hall.fixtures.ice.is_gone() }
 
@@ -245,6 +276,10 @@ pub fn Game.add_door(edit self, at: Vec2) {
 // A door that now points along its wall would take both sides for its outside, so it's turned.
 fn Game.follow_new_walls(edit self) {
   claim @hall.plan.has_one_sided_doors()
+  claim if (old @hall.plan).has_one_sided_doors() { @hall.plan == old @hall.plan }
+  claim every cell: Cell {
+    (@hall.plan.at(cell) == :floor) == ((old @hall.plan).at(cell) == :floor)
+  }
 
   @survey.find_rooms(@hall.plan)
   for cell in 0..lattice.cell_count {

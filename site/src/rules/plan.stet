@@ -1,4 +1,5 @@
 // The floor plan: what stands on each cell of the lattice.
+import json { Json }
 import ./demon { Name, Way }
 import ./lattice { Cell, Heading, cell_count }
 
@@ -25,9 +26,11 @@ pub fn Tile.holds_gas(self) -> Bool {
   self is :floor | :door(_)
 }
 
-pub spec fn Tile.is_permanent(self) -> Bool { self is :frame | :window | :plinth | :furnace }
+pub fn Tile.is_permanent(self) -> Bool { self is :frame | :window | :plinth | :furnace }
 
 pub type Plan { pub readonly tiles: List<Tile> } where tiles.size == cell_count
+
+pub Plan is Json
 
 // An empty floor inside a frame.
 pub fn Plan.new() -> Plan {
@@ -91,6 +94,14 @@ pub fn Plan.doors(self) -> List<(Cell, Door)> {
   }
 
   doors
+}
+
+// The frame, the windows, the plinth and the furnace are just where they are in the other plan.
+pub spec fn Plan.has_permanent_tiles_of(self, other: Plan) -> Bool {
+  every cell: Cell {
+    (now, was) = (@at(cell), other.at(cell))
+    now == was or not (now.is_permanent() or was.is_permanent())
+  }
 }
 
 pub spec fn Plan.gives_door_to(self, name: Name) -> Bool {
