@@ -4,9 +4,14 @@ import widgets/tooltips
 import ./page/gauges
 import ./page/hand
 import ./page/help
+import ./page/kept
 import ./page/roster
+import ./page/session
 import ./page/stage
 import ./page/toolbar
+
+// Watching, choosing a scene and carving another swan save no layout.
+claim never uses kept.save_layout except [session.change_layout, session.start_over]
 
 view Page() {
   <main class="dark" on.keydown={help.press(event)}>

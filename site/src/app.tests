@@ -343,9 +343,10 @@ test "a swan in the bare hall melts to a puddle, and the record outlasts a reloa
   expect is_ice(color_at(tab, spot(22, 21) + vec2(-1.6, 1.7))) and tab.count(css(".ending")) == 0
 
   tab.reload()
-  expect tab.count(css(".record")) == 0
-  tab.type("Scene", "The bare hall")
   expect tab.is_visible("Your best here: {wording.time(twin.lasted)}")
+  expect tab.stored(:local, "records") == "\{\"ticks\":\{\"bare\":{twin.lasted}}}"
+  tab.type("Scene", "The icehouse")
+  expect tab.count(css(".record")) == 0
 }
 
 // Holds the candle on the swan until it's gone, on the first morning, and returns when that was.
@@ -376,6 +377,7 @@ test "a worse time leaves the best as it was, and a better one replaces only its
   expect tab.texts(css(".record")) == ["Your best here: {ended}"]
 
   tab.reload()
+  tab.type("Scene", "The icehouse")
   expect tab.texts(css(".record")) == ["Your best here: Day 2, 12:00"]
 }
 

@@ -30,6 +30,7 @@ fn run_a_second(tab: BrowserTab) {
 // it, so a wall or a candle that's out of place changes the figures.
 fn outcome(tab: BrowserTab, tool: Tool, draw: fn(), let_go: fn()) -> Text {
   tab.set_frame_rate(4)
+  for key in tab.stored_keys(:local) { tab.store(:local, key, none) }
   tab.reload()
   tab.click("Pause")
   tab.click(tool.title)

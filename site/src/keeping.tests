@@ -1,6 +1,12 @@
 // Tests of what the browser keeps: the best times, and what the player has built.
-import test_tabs { BrowserTab, css, wait }
-import ./looking { open_hall }
+import json
+import test_tabs { BrowserTab, css, open_tab, role, wait }
+import ./looking { drag, let_pass, open_hall, place_of, point_at, press, spot }
+import ./play/layout { Layout, Orders }
+import ./play/scene { Scene }
+import ./rules/demon { Rule }
+import ./rules/lattice { Cell }
+import ./rules/plan { Door, Tile }
 
 with test_tabs
 
@@ -69,4 +75,213 @@ test "two tabs that play at once each keep their scene's best, and mend a save t
   // The second tab would write this if it hadn't yet heard of the first's latest time.
   first.store(:local, "records", `{"ticks":{"icehouse":25,"bare":50}}`)
   expect first.stored(:local, "records") == `{"ticks":{"icehouse":50,"bare":50}}`
+}
+
+// ## Layouts
+
+const maxwell_wipes = "Wipe Maxwell's tape whenever it's full"
+
+fn cell_at(column: Int, row: Int) -> Cell { row * lattice.columns + column }
+
+fn room_count(tab: BrowserTab) -> Int { tab.count(css(".reading")) }
+
+fn saved_layout(tab: BrowserTab, setting: Scene) -> Layout? {
+  json.try_decode<Layout>(try tab.stored(:local, "layout/{setting.name}"))
+}
+
+fn build_in_icehouse(tab: BrowserTab) {
+  tab.click("Pause")
+  expect room_count(tab) == 3
+  drag(tab, spot(8, 36), spot(11, 36))
+  expect room_count(tab) == 4
+  tab.type("Maxwell's rule", "Only fast out")
+  tab.click(maxwell_wipes)
+  tab.click("Turn Szilárd's door around")
+}
+
+fn expect_built_icehouse(tab: BrowserTab) {
+  expect tab.value("Scene") == "icehouse" and room_count(tab) == 4
+  expect tab.value("Maxwell's rule") == "vent"
+  expect tab.attribute(maxwell_wipes, "aria-pressed") == "false"
+
+  // Szilárd's name stands on the outer side of his door, which is now the upper one.
+  expect place_of(tab, css(".name", text: "Szilárd")).y < spot(25, 26).y
+}
+
+fn build_in_bare_hall(tab: BrowserTab) {
+  tab.type("Scene", "The bare hall")
+  expect room_count(tab) == 1 and tab.is_visible("0 of 8 have doors")
+  press(tab, spot(22, 21))
+  tab.click("Door")
+  press(tab, spot(22, 12))
+  expect_built_bare_hall(tab)
+}
+
+fn expect_built_bare_hall(tab: BrowserTab) {
+  expect tab.value("Scene") == "bare" and room_count(tab) == 2
+  expect tab.texts(css(".roster b")) == ["Maxwell"] and tab.value("Maxwell's rule") == "sort"
+}
+
+test "each scene's building outlasts a reload, and a look at another scene" {
+  set_time_limit(8m)
+  tab = open_hall()
+  wait(3s)
+  expect place_of(tab, css(".name", text: "Szilárd")).y > spot(25, 26).y
+  build_in_icehouse(tab)
+  tab.reload()
+  expect_built_icehouse(tab)
+  expect clock(tab) == "Day 1, 06:00" and tab.texts(css("dd"))[0] == "100%"
+  expect tab.is_visible("2,400 particles · 0 squares wiped")
+
+  build_in_bare_hall(tab)
+  tab.type("Scene", "The icehouse")
+  expect_built_icehouse(tab)
+  tab.type("Scene", "The bare hall")
+  tab.reload()
+  expect_built_bare_hall(tab)
+}
+
+test "each scene keeps its own orders, under its own name" {
+  tab = open_tab("/")
+  rules = [(Scene.icehouse, Rule.vent), (Scene.divided, Rule.chill), (Scene.nested, Rule.pump)]
+  for (setting, rule) in rules {
+    tab.type("Scene", setting.title)
+    tab.type("Bennett's rule", rule.title)
+  }
+
+  tab.reload()
+  expect tab.value("Scene") == "nested"
+  for (setting, rule) in rules {
+    tab.type("Scene", setting.title)
+    expect tab.value("Bennett's rule") == rule.name
+    expect saved_layout(tab, setting)?.orders_for(:bennett).rule == rule
+  }
+}
+
+test "erasing is saved as it goes, even after the swan has gone, and keeps the demon's orders" {
+  set_time_limit(8m)
+  tab = open_hall()
+  tab.type("Maxwell's rule", "Only fast out")
+  tab.click("Hurry")
+  tab.click("Candle")
+  point_at(tab, spot(17, 21))
+  tab.pointer_down()
+  let_pass(tab, 5s)
+  tab.pointer_up()
+  expect tab.is_visible("Carve another")
+
+  tab.click("Erase")
+  point_at(tab, spot(17, 11))
+  tab.pointer_down()
+  expect saved_layout(tab, :icehouse)?.plan.at(cell_at(17, 11)) == :floor
+  tab.pointer_up()
+  tab.reload()
+  expect room_count(tab) == 2 and tab.is_visible("4 of 8 have doors")
+
+  tab.click("Door")
+  press(tab, spot(21, 11))
+  expect tab.value("Maxwell's rule") == "vent"
+}
+
+// The icehouse's layout with a room of its own, and then with this tile on all of these cells.
+fn spoiled(cells: [Cell], tile: Tile) -> Text {
+  var saved = layout.own(:icehouse)
+  for cell in lattice.ring(cell_at(8, 36), 3) { saved.plan.set(cell, :wall) }
+  for cell in cells { saved.plan.set(cell, tile) }
+  json.encode(saved)
+}
+
+test "a saved layout that's unsound is ignored, and loses no time and no other layout" {
+  set_time_limit(8m)
+  tab = open_hall()
+  build_in_bare_hall(tab)
+  tab.store(:local, "records", `{"ticks":{"icehouse":1500}}`)
+  tab.store(:local, "layout/icehouse", spoiled([], :wall))
+  tab.type("Scene", "The icehouse")
+  expect room_count(tab) == 4
+
+  original = Scene.icehouse.plan()
+  for text in [
+    spoiled([], :wall).first_bytes(900),
+    "[".repeat(100_000),
+    spoiled(lattice.cells_where(cell => original.at(cell) == :floor), :wall),
+    spoiled([cell_at(5, 0)], :wall),
+    spoiled([cell_at(21, 11)], :door(Door { keeper: :maxwell, outside: :north_east })),
+  ] {
+    tab.store(:local, "layout/icehouse", text)
+    tab.reload()
+    expect room_count(tab) == 3 and tab.count(css(".name")) == 5
+    expect best(tab) == ["Your best here: Day 2, 12:00"]
+    tab.type("Scene", "The bare hall")
+    expect_built_bare_hall(tab)
+    tab.type("Scene", "The icehouse")
+    expect room_count(tab) == 3
+  }
+}
+
+test "a saved scene that isn't known opens the icehouse" {
+  tab = open_tab("/")
+  tab.store(:local, "scene", each(`"cellar"`, "7", ""))
+  tab.reload()
+  expect tab.value("Scene") == "icehouse"
+}
+
+test "of two tabs, the later change is kept, and neither alters the other's game" {
+  (first, second) = (open_tab("/"), open_tab("/"))
+  first.type("Maxwell's rule", "Only fast out")
+  expect second.value("Maxwell's rule") == "sort"
+  second.type("Bennett's rule", "Only slow in")
+  expect first.value("Maxwell's rule") == "vent" and first.value("Bennett's rule") == "sort"
+
+  second.type("Scene", "Rooms in rooms")
+  expect first.value("Scene") == "icehouse"
+  second.type("Scene", "The icehouse")
+  first.reload()
+  expect first.value("Maxwell's rule") == "sort" and first.value("Bennett's rule") == "chill"
+}
+
+test "choosing a scene finds a layout that was saved while this tab was frozen" {
+  tab = open_tab("/")
+  var saved = layout.own(:nested)
+  saved.orders[0] = Orders { rule: :pump, wipes_when_full: true }
+  tab.store(:local, "layout/nested", json.encode(saved), is_heard: false)
+  tab.type("Scene", "Rooms in rooms")
+  expect tab.value("Maxwell's rule") == "pump"
+}
+
+test "a tab that changes nothing saves no layout, whatever else it does" {
+  set_time_limit(8m)
+  tab = open_hall()
+  expect tab.stored_keys(:local).is_empty()
+  others = spoiled([], :wall)
+  tab.store(:local, "layout/icehouse", others)
+  tab.click("Wipe Maxwell's tape")
+  for (tool, at) in [("Erase", spot(4, 4)), ("Door", spot(4, 4)), ("Wall", spot(13, 11))] {
+    tab.click(tool)
+    press(tab, at)
+  }
+
+  tab.click("Hurry")
+  tab.click("Candle")
+  point_at(tab, spot(17, 21))
+  tab.pointer_down()
+  let_pass(tab, 5s)
+  tab.pointer_up()
+  tab.click("Carve another")
+  expect room_count(tab) == 3
+
+  tab.type("Scene", "The bare hall")
+  tab.reload()
+  expect tab.stored_keys(:local) == ["layout/icehouse", "records", "scene"]
+  expect tab.stored(:local, "layout/icehouse") == others
+}
+
+test "if the browser can't save, the player is told, and the layout lasts while the page does" {
+  tab = open_tab("/")
+  tab.set_storage_full(true)
+  tab.type("Maxwell's rule", "Only fast out")
+  expect tab.has_text(role(:alert), "couldn't be saved")
+  tab.type("Scene", "The bare hall")
+  tab.type("Scene", "The icehouse")
+  expect tab.value("Maxwell's rule") == "vent"
 }

@@ -4,16 +4,18 @@ import shading { Vec2 }
 import storage
 import widgets/toasts
 import ../play/game { Game, ticks_per_second }
+import ../play/layout
 import ../play/records { Records }
 import ../play/scene { Scene }
 import ../rules/demon { Name, Rule }
 import ../rules/lattice { Cell }
+import ./kept
 
 const hurried_pace = 4.0
 
 // Games are numbered, and each takes its number as its seed.
 pub var game_number = 1
-pub var current = Game.new(:icehouse, 1)
+pub var current = Game.restore(kept.last_scene(), kept.layout_of(kept.last_scene()), 1)
 pub var is_paused = false
 pub var is_hurried = false
 
@@ -21,9 +23,20 @@ live saved = storage.slot("records", Records())
 
 pub live record = @saved.value.best(@current.scene)
 
-pub fn begin(scene: Scene) {
+pub fn choose(scene: Scene) {
+  kept.save_scene(scene)
+  kept.catch_up()
+  begin(scene)
+}
+
+pub fn start_over() {
+  kept.save_layout(@current.scene, layout.own(@current.scene))
+  begin(@current.scene)
+}
+
+fn begin(scene: Scene) {
   @game_number += 1
-  @current = Game.new(scene, @game_number)
+  @current = Game.restore(scene, kept.layout_of(scene), @game_number)
 }
 
 pub fn try_again() {
@@ -69,18 +82,26 @@ pub fn wipe(name: Name) {
   }
 }
 
-pub fn instruct(name: Name, rule: Rule, wipes_when_full: Bool) {
-  @current.instruct(name, rule, wipes_when_full)
+// A stroke that changes nothing saves nothing, or it would undo what another tab has built.
+fn change_layout<E>(change: fn(edit Game) fails E) fails E {
+  before = @current.layout()
+  change(edit @current)
+  after = @current.layout()
+  if after != before { kept.save_layout(@current.scene, after) }
 }
 
-pub fn turn_door(name: Name) { @current.turn_door(name) }
+pub fn instruct(name: Name, rule: Rule, wipes_when_full: Bool) {
+  change_layout(it => it.instruct(name, rule, wipes_when_full))
+}
 
-pub fn build_walls(cells: [Cell]) { @current.build_walls(cells) }
+pub fn turn_door(name: Name) { change_layout(it => it.turn_door(name)) }
 
-pub fn tear_down(cells: [Cell]) { @current.tear_down(cells) }
+pub fn build_walls(cells: [Cell]) { change_layout(it => it.build_walls(cells)) }
+
+pub fn tear_down(cells: [Cell]) { change_layout(it => it.tear_down(cells)) }
 
 pub fn add_door(at: Vec2) {
-  @current.add_door(at) catch refusal {
+  change_layout(it => it.add_door(at)) catch refusal {
     toasts.show(match refusal {
       :no_wall => "A door needs a wall with floor on both sides, away from other doors."
       :no_demon => "All eight demons have doors. Erase one to free its demon."

@@ -25,14 +25,14 @@ pub view Tools() {
 
 pub view Scenes() {
   <div class="scenes">
-    <select aria-label="Scene" value={session.current.scene} on.change={session.begin(value)}>
+    <select aria-label="Scene" value={session.current.scene} on.change={session.choose(value)}>
       for scene in Scene.all { <option value={scene.name}>{scene.title}</option> }
     </select>
     <button
       class="ghost icon"
       aria-label="Start over"
       data-tip="Start this scene over"
-      on.click={session.begin(session.current.scene)}
+      on.click={session.start_over()}
     >
       <Icon name={icons.rotate_ccw}/>
     </button>

@@ -1,4 +1,5 @@
 // The halls that a game can begin in.
+import json { Json }
 import random { Rng }
 import ../rules/demon { Name }
 import ../rules/hall { Hall }
@@ -17,6 +18,8 @@ pub table Scene | title: Str       | swan: Cell | furnace: Cell | work_per_tick:
   nested        | "Rooms in rooms" | at(21, 21) | at(45, 21)    | 4
   bare          | "The bare hall"  | at(22, 21) | at(36, 21)    | 4
 }
+
+pub Scene is Json
 
 // A hexagon of wall, and how warm the gas in it is at first.
 data Room { center: Cell, radius: Int, degrees: Degrees }
