@@ -1,4 +1,5 @@
 // The page: the hall, with its controls above it and its readings at the side.
+import widgets/dialog
 import widgets/toasts
 import widgets/tooltips
 import ./page/gauges
@@ -12,6 +13,11 @@ import ./page/toolbar
 
 // Watching, choosing a scene and carving another swan save no layout.
 claim never uses kept.save_layout except [session.change_layout, session.start_over]
+
+// A scene starts over only if the player has agreed, or has nothing to lose.
+claim before session.start_over() {
+  dialog.confirm returned true or session.has_building_to_lose returned false
+}
 
 view Page() {
   <main class="dark" on.keydown={help.press(event)}>
@@ -34,6 +40,7 @@ view Page() {
       <roster.Roster/>
       <gauges.Books/>
     </aside>
+    <dialog.ConfirmDialog/>
     <toasts.ToastList/>
     <tooltips.Tooltips/>
   </main>

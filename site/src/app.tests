@@ -387,6 +387,7 @@ test "starting over brings back the scene's own walls" {
   press(tab, spot(31, 35))
   expect tab.count(css(".reading")) == 4
   tab.click("Start over")
+  tab.click("Yes, start over")
   expect tab.count(css(".reading")) == 3
 }
 

@@ -249,6 +249,14 @@ test "choosing a scene finds a layout that was saved while this tab was frozen" 
   expect tab.value("Maxwell's rule") == "pump"
 }
 
+test "a tab's change replaces a layout that it never heard of, even a change back" {
+  tab = open_tab("/")
+  tab.click(maxwell_wipes)
+  tab.store(:local, "layout/icehouse", spoiled([], :wall), is_heard: false)
+  tab.click(maxwell_wipes)
+  expect saved_layout(tab, :icehouse) == layout.own(:icehouse)
+}
+
 test "a tab that changes nothing saves no layout, whatever else it does" {
   set_time_limit(8m)
   tab = open_hall()
@@ -284,4 +292,77 @@ test "if the browser can't save, the player is told, and the layout lasts while 
   tab.type("Scene", "The bare hall")
   tab.type("Scene", "The icehouse")
   expect tab.value("Maxwell's rule") == "vent"
+}
+
+// ## Starting over
+
+const question = "Start this scene over?"
+
+test "starting over asks first, and only a yes brings back the scene's own layout" {
+  set_time_limit(8m)
+  tab = open_hall()
+  build_in_icehouse(tab)
+  build_in_bare_hall(tab)
+  tab.type("Scene", "The icehouse")
+  run_to(tab, "Day 1, 07:00")
+  (shown, built) = (tab.screen(), saved_layout(tab, :icehouse))
+
+  tab.click("Start over")
+  expect tab.is_visible(question)
+  tab.click("Cancel")
+  tab.click("Start over")
+  tab.press("escape")
+  expect tab.screen() == shown and saved_layout(tab, :icehouse) == built
+
+  tab.click("Start over")
+  tab.click("Yes, start over")
+  expect clock(tab) == "Day 1, 06:00" and saved_layout(tab, :icehouse) == layout.own(:icehouse)
+  for _ in 0..2 {
+    expect room_count(tab) == 3 and tab.count(css(".roster [aria-pressed=true]")) == 5
+    expect tab.value("Maxwell's rule") == "sort"
+    expect place_of(tab, css(".name", text: "Szilárd")).y > spot(25, 26).y
+    tab.reload()
+  }
+
+  tab.click("Start over")
+  expect not tab.is_visible(question) and best(tab) == ["Your best here: Day 1, 07:00"]
+  tab.type("Scene", "The bare hall")
+  expect_built_bare_hall(tab)
+}
+
+test "any one change makes starting over ask, and changing it back stops that" {
+  tab = open_tab("/")
+  control = each(maxwell_wipes, "Turn Szilárd's door around")
+  tab.click(control)
+  tab.click("Start over")
+  expect tab.is_visible(question)
+  tab.click("Cancel")
+
+  tab.click(control)
+  tab.click("Start over")
+  expect not tab.is_visible(question)
+}
+
+test "starting over asks before it loses either tab's building, and leaves the other's game" {
+  (builder, watcher) = (open_tab("/"), open_tab("/"))
+  builder.type("Maxwell's rule", "Only fast out")
+  watcher.click("Start over")
+  expect watcher.is_visible(question)
+  watcher.click("Yes, start over")
+  expect saved_layout(watcher, :icehouse) == layout.own(:icehouse)
+  expect builder.value("Maxwell's rule") == "vent"
+
+  builder.click("Start over")
+  expect builder.is_visible(question)
+}
+
+test "starting over asks nothing about a saved layout that was ignored" {
+  // A slot leaves text that it can't read in place, for as long as that stands for its default.
+  (before, after) =
+    each((spoiled([cell_at(5, 0)], :wall), json.encode(layout.own(:icehouse))), ("?", "?"))
+  tab = open_tab("/")
+  tab.store(:local, "layout/icehouse", before)
+  tab.reload()
+  tab.click("Start over")
+  expect not tab.is_visible(question) and tab.stored(:local, "layout/icehouse") == after
 }

@@ -2,6 +2,7 @@
 // that it outlasts a GPU that's lost.
 import shading { Vec2 }
 import storage
+import widgets/dialog
 import widgets/toasts
 import ../play/game { Game, ticks_per_second }
 import ../play/layout
@@ -29,7 +30,27 @@ pub fn choose(scene: Scene) {
   begin(scene)
 }
 
-pub fn start_over() {
+pub action ask_to_start_over() {
+  skip if running
+
+  is_agreed = not has_building_to_lose()
+    or await dialog.confirm(
+      "Start this scene over?",
+      detail: "Its walls, doors and orders will go back to how they began. Your best times stay.",
+      accept: "Yes, start over",
+      is_destructive: true,
+    )
+  if is_agreed { start_over() }
+}
+
+// The kept layout counts as well as the one in play, since another tab may have built it.
+fn has_building_to_lose() -> Bool {
+  kept.catch_up()
+  (original, stored) = (layout.own(@current.scene), kept.layout_of(@current.scene))
+  @current.layout() != original or (stored != original and stored.fits(original.plan))
+}
+
+fn start_over() {
   kept.save_layout(@current.scene, layout.own(@current.scene))
   begin(@current.scene)
 }

@@ -32,7 +32,7 @@ pub view Scenes() {
       class="ghost icon"
       aria-label="Start over"
       data-tip="Start this scene over"
-      on.click={session.start_over()}
+      on.click={session.ask_to_start_over()}
     >
       <Icon name={icons.rotate_ccw}/>
     </button>
