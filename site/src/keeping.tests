@@ -1,7 +1,9 @@
 // Tests of what the browser keeps: the best times, and what the player has built.
 import json
 import test_tabs { BrowserTab, css, open_tab, role, wait }
-import ./looking { drag, let_pass, open_hall, place_of, point_at, press, spot }
+import ./looking {
+  color_at, drag, is_brass, let_pass, open_hall, place_of, point_at, press, spot, take_picture,
+}
 import ./play/layout { Layout, Orders }
 import ./play/scene { Scene }
 import ./rules/demon { Rule }
@@ -132,6 +134,8 @@ test "each scene's building outlasts a reload, and a look at another scene" {
   expect_built_icehouse(tab)
   expect clock(tab) == "Day 1, 06:00" and tab.texts(css("dd"))[0] == "100%"
   expect tab.is_visible("2,400 particles · 0 squares wiped")
+  take_picture(tab)
+  expect is_brass(color_at(tab, spot(11, 36)))
 
   build_in_bare_hall(tab)
   tab.type("Scene", "The icehouse")

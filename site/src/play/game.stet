@@ -101,10 +101,12 @@ pub fn Game.restore(scene: Scene, saved: Layout, seed: Int) -> Game {
   spec floor = result.hall.plan
   claim result.scene == scene and result.ticks == 0
 
-  // What the player built comes back exactly.
+  // What the player built comes back exactly, and nothing is taken from a plan that doesn't fit.
   claim if saved.fits(scene.plan()) {
     saved.has_orders_of(result.hall.fixtures)
       and (floor == saved.plan or not saved.plan.has_one_sided_doors())
+  } else {
+    floor == scene.plan()
   }
 
   // Whatever was saved, the hall is sound.
