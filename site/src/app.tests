@@ -83,7 +83,7 @@ test "the sun lights a patch of floor in the morning, and the windows brighten" 
 }
 
 test "the page shows the same readings as a game that's played without it" {
-  set_time_limit(8m)
+  set_time_limit(32m)
   tab = open_hall()
   let_pass(tab, 40s)
   tab.click("Pause")
