@@ -270,3 +270,27 @@ test "the doors that a scene comes with keep more of the swan than plain walls w
   run(edit sealed, 2000)
   expect guarded.hall.fixtures.ice.percent_left() > sealed.hall.fixtures.ice.percent_left() + 25
 }
+
+// A number that changes with any particle's place, heading or speed.
+fn fingerprint(played: Game) -> Int {
+  var print = 0
+  for one in played.hall.particles {
+    print = (print * 31 + one.cell * 12 + Int(one.heading) * 2 + Int(one.speed)) % 1_000_000_007
+  }
+
+  print
+}
+
+test "an untouched game plays just as it did before there were hours" {
+  set_time_limit(2m)
+  (setting, expected) = each(
+    (Scene.icehouse, (918213543, 71, 3600)),
+    (Scene.divided, (85125492, 48, 4752)),
+    (Scene.nested, (702259117, 78, 3360)),
+    (Scene.bare, (93282115, 600, 0)),
+  )
+  var played = Game.new(setting, 1)
+  run(edit played, 1300)
+  fixtures = played.hall.fixtures
+  expect (fingerprint(played), fixtures.ice.melted, fixtures.furnace.spent) == expected
+}
