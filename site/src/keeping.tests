@@ -4,9 +4,9 @@ import test_tabs { BrowserTab, css, open_tab, role, wait }
 import ./looking {
   color_at, drag, is_brass, let_pass, open_hall, place_of, point_at, press, spot, take_picture,
 }
-import ./play/layout { Layout, Orders }
+import ./play/layout { Layout }
 import ./play/scene { Scene }
-import ./rules/demon { Rule }
+import ./rules/demon { Orders, Rule }
 import ./rules/lattice { Cell }
 import ./rules/plan { Door, Tile }
 

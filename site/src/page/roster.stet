@@ -1,6 +1,6 @@
 // The demons that have doors, each with its tape and its orders.
 import icons { Icon }
-import ../rules/demon { Name, Rule, Square, tape_length }
+import ../rules/demon { Name, Orders, Rule, Square, tape_length }
 import ./session
 
 pub view Roster() {
@@ -19,13 +19,14 @@ pub view Roster() {
 
 view Keeper(name: Name) {
   keeper = session.current.hall.fixtures.demon(name)
+  orders = keeper.orders()
 
   <li class.asleep={keeper.is_full()}>
     <b>{name.title}</b>
     <select
       aria-label="{name.title}'s rule"
       value={keeper.rule}
-      on.change={session.instruct(name, value, keeper.wipes_when_full)}
+      on.change={session.instruct(name, Orders { ..orders, rule: value })}
     >
       for rule in Rule.all { <option value={rule.name}>{rule.title}</option> }
     </select>
@@ -42,7 +43,10 @@ view Keeper(name: Name) {
       aria-label="Wipe {name.title}'s tape whenever it's full"
       data-tip="Wipe the tape whenever it's full"
       aria-pressed={keeper.wipes_when_full}
-      on.click={session.instruct(name, keeper.rule, not keeper.wipes_when_full)}
+      on.click={session.instruct(name, Orders {
+        ..orders,
+        wipes_when_full: not orders.wipes_when_full,
+      })}
     >
       <Icon name={icons.repeat}/>
     </button>

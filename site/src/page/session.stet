@@ -8,7 +8,7 @@ import ../play/game { Game, ticks_per_second }
 import ../play/layout
 import ../play/records { Records }
 import ../play/scene { Scene }
-import ../rules/demon { Name, Rule }
+import ../rules/demon { Name, Orders }
 import ../rules/lattice { Cell }
 import ./kept
 
@@ -111,9 +111,7 @@ fn change_layout<E>(change: fn(edit Game) fails E) fails E {
   if after != before { kept.save_layout(@current.scene, after) }
 }
 
-pub fn instruct(name: Name, rule: Rule, wipes_when_full: Bool) {
-  change_layout(it => it.instruct(name, rule, wipes_when_full))
-}
+pub fn instruct(name: Name, orders: Orders) { change_layout(it => it.instruct(name, orders)) }
 
 pub fn turn_door(name: Name) { change_layout(it => it.turn_door(name)) }
 

@@ -1,7 +1,7 @@
 // One game: a hall, and the time that has passed in it.
 import random { Rng }
 import shading { Vec2 }
-import ../rules/demon { Name, Rule }
+import ../rules/demon { Name, Orders }
 import ../rules/fixtures { Fixtures }
 import ../rules/furnace
 import ../rules/hall { Hall }
@@ -129,11 +129,7 @@ fn Game.on_layout(scene: Scene, built: Layout, seed: Int) -> Game {
   claim built.has_orders_of(result.hall.fixtures)
 
   var next = Game.on_plan(scene, built.plan, seed)
-  for name in Name.all {
-    orders = built.orders_for(name)
-    next.instruct(name, orders.rule, orders.wipes_when_full)
-  }
-
+  for name in Name.all { next.instruct(name, built.orders_for(name)) }
   next
 }
 
@@ -233,10 +229,10 @@ pub fn Game.wipe(edit self, name: Name) -> Bool {
   @hall.wipe(name)
 }
 
-pub fn Game.instruct(edit self, name: Name, rule: Rule, wipes_when_full: Bool) {
-  claim @hall.fixtures.follows_orders(old @hall.fixtures, name, (rule, wipes_when_full))
+pub fn Game.instruct(edit self, name: Name, orders: Orders) {
+  claim @hall.fixtures.follows_orders(old @hall.fixtures, name, orders)
 
-  @hall.instruct(name, rule, wipes_when_full)
+  @hall.instruct(name, orders)
 }
 
 pub fn Game.turn_door(edit self, name: Name) {

@@ -1,6 +1,9 @@
 import ../rules/demon { Square, Way }
 import ../rules/particle { Particle }
 
+const by_hand = Orders { rule: :sort, wipes_when_full: false }
+const by_furnace = Orders { rule: :sort, wipes_when_full: true }
+
 fn run(edit played: Game, ticks: Int) {
   for _ in 0..ticks { played.tick() }
 }
@@ -37,7 +40,7 @@ test "the time that's earned moves on just when the clock's reading does, until 
 
 test "the furnace wipes only the tapes that it's asked to" {
   var played = Game.new(:icehouse, 1)
-  played.hall.instruct(:maxwell, :sort, wipes_when_full: false)
+  played.hall.instruct(:maxwell, by_hand)
   run(edit played, 300)
   expect played.hall.fixtures.demon(:maxwell).decisions == 48
   expect played.hall.fixtures.demon(:szilard).decisions > 96
@@ -95,9 +98,9 @@ test "a whole tick adds to each tape just what came to that door" {
 
 test "when every tape is waiting, any of them may be wiped next" {
   var played = Game.new(:divided, 1)
-  for name in Name.all { played.instruct(name, :sort, wipes_when_full: false) }
+  for name in Name.all { played.instruct(name, by_hand) }
   run(edit played, 300)
-  for name in Name.all { played.instruct(name, :sort, wipes_when_full: true) }
+  for name in Name.all { played.instruct(name, by_furnace) }
 
   var chosen = Set<Name>()
   for seed in 0..80 {
@@ -192,10 +195,10 @@ test "tearing down a door and building it again doesn't wipe its tape" {
 
 test "a full tape waits for its demon to have a door again, and is then wiped for 48 work" {
   var played = Game.new(:icehouse, 1)
-  for name in Name.all { played.instruct(name, :sort, wipes_when_full: false) }
+  for name in Name.all { played.instruct(name, by_hand) }
   run(edit played, 300)
   tape = copy played.hall.fixtures.demon(:maxwell).tape
-  played.instruct(:maxwell, :sort, wipes_when_full: true)
+  played.instruct(:maxwell, by_furnace)
   played.tear_down([cell_at(17, 11)])
   run(edit played, 60)
   expect tape.size == 48 and played.hall.fixtures.demon(:maxwell).tape == tape
@@ -234,7 +237,7 @@ test "another try keeps the walls and the orders, and starts all else afresh" {
   var played = Game.new(:bare, 1)
   played.build_walls(lattice.ring(played.scene.swan, 8))
   played.add_door(geometry.center_of(played.scene.swan - 8 * lattice.columns))
-  played.instruct(:maxwell, :pump, wipes_when_full: false)
+  played.instruct(:maxwell, Orders { ..by_hand, rule: :pump })
   run(edit played, 100)
 
   next = played.again(2)

@@ -1,12 +1,10 @@
 // All that the player builds and orders in a scene, which outlasts a game.
 import json { Json }
-import ../rules/demon { Name, Rule }
+import ../rules/demon { Name, Orders }
 import ../rules/fixtures { Fixtures }
 import ../rules/lattice { Cell, cell_count }
 import ../rules/plan { Plan }
 import ./scene { Scene }
-
-pub data Orders { rule: Rule, wipes_when_full: Bool }
 
 // It has every demon's orders, whether or not that demon has a door.
 pub data Layout { plan: Plan, orders: List<Orders> } where orders.size == Name.all.size
@@ -16,12 +14,7 @@ pub Layout is Json
 pub fn Layout.new(floor: Plan, kept: Fixtures) -> Layout {
   claim result.plan == floor and result.has_orders_of(kept)
 
-  orders = Name.all.map(name => {
-    keeper = kept.demon(name)
-    Orders { rule: keeper.rule, wipes_when_full: keeper.wipes_when_full }
-  })
-
-  Layout { plan: floor, orders }
+  Layout { plan: floor, orders: Name.all.map(name => kept.demon(name).orders()) }
 }
 
 // The one that a scene comes with.
@@ -30,9 +23,7 @@ pub fn own(setting: Scene) -> Layout { Layout(setting.plan(), Fixtures()) }
 pub fn Layout.orders_for(self, name: Name) -> Orders { @orders[Int(name)] }
 
 pub spec fn Layout.has_orders_of(self, kept: Fixtures) -> Bool {
-  every name: Name {
-    (@orders_for(name).rule, @orders_for(name).wipes_when_full) == kept.demon(name).orders()
-  }
+  every name: Name { @orders_for(name) == kept.demon(name).orders() }
 }
 
 // Whether a game can begin on this, in a scene whose own plan is `original`. What was saved may

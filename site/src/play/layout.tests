@@ -18,7 +18,7 @@ fn make(edit played: Game, change: Change) {
       played.add_door(geometry.center_of(site)) catch _ {}
     }
     :turn(name) => played.turn_door(name)
-    :order(name, orders) => played.instruct(name, orders.rule, orders.wipes_when_full)
+    :order(name, orders) => played.instruct(name, orders)
   }
 }
 

@@ -37,6 +37,9 @@ pub table Rule.admits(self, speed: Speed, way: Way) -> Bool {
 // No rule works against the room that it guards, by letting a fast particle in.
 claim every rule: Rule { not rule.admits(:fast, :inward) }
 
+// All that the player chooses for a demon.
+pub data Orders { rule: Rule, wipes_when_full: Bool }
+
 // What one square of a tape remembers.
 pub data Square { speed: Speed, was_admitted: Bool }
 
@@ -62,8 +65,7 @@ pub fn Demon.is_full(self) -> Bool {
   @tape.size == tape_length
 }
 
-// All that the player chooses for a demon.
-pub spec fn Demon.orders(self) -> (Rule, Bool) { (@rule, @wipes_when_full) }
+pub fn Demon.orders(self) -> Orders { Orders { rule: @rule, wipes_when_full: @wipes_when_full } }
 
 // Every square that it had is still in its place. So if the tape was full, it hasn't changed at
 // all.
@@ -71,11 +73,16 @@ pub spec fn Demon.remembers(self, earlier: Demon) -> Bool {
   @wiped == earlier.wiped and earlier.tape.is_prefix_of(@tape)
 }
 
-pub fn Demon.instruct(edit self, rule: Rule, wipes_when_full: Bool) {
-  claim identical(self, Demon { ..old self, rule, wipes_when_full })
+pub fn Demon.instruct(edit self, orders: Orders) {
+  claim @orders() == orders
+  claim identical(self, Demon {
+    ..old self,
+    rule: orders.rule,
+    wipes_when_full: orders.wipes_when_full,
+  })
 
-  @rule = rule
-  @wipes_when_full = wipes_when_full
+  @rule = orders.rule
+  @wipes_when_full = orders.wipes_when_full
 }
 
 // Whether a particle may pass. A demon is told nothing of the gas but this one particle's speed and

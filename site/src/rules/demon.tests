@@ -19,7 +19,7 @@ test "each rule does what its title says" {
 
 test "a demon keeps its orders through a wipe" (rule: Rule, wipes_when_full: Bool) {
   var demon = Demon()
-  demon.instruct(rule, wipes_when_full)
+  demon.instruct(Orders { rule, wipes_when_full })
   _ = demon.decide(:fast, :outward)
   demon.wipe()
   expect (demon.rule, demon.wipes_when_full) == (rule, wipes_when_full)

@@ -1,5 +1,5 @@
 // The demons, the furnace and the ice, which are all that a particle can change by running into it.
-import ./demon { Demon, Name, Rule, Square }
+import ./demon { Demon, Name, Orders, Square }
 import ./furnace { Furnace }
 import ./ice { Ice }
 import ./lattice { Cell, Heading }
@@ -37,12 +37,7 @@ pub spec fn Fixtures.remembers(self, earlier: Fixtures) -> Bool {
 }
 
 // One demon has these orders, and the others have kept theirs.
-pub spec fn Fixtures.follows_orders(
-  self,
-  earlier: Fixtures,
-  name: Name,
-  orders: (Rule, Bool),
-) -> Bool {
+pub spec fn Fixtures.follows_orders(self, earlier: Fixtures, name: Name, orders: Orders) -> Bool {
   every other: Name {
     @demon(other).orders() == if other == name { orders } else { earlier.demon(other).orders() }
   }
@@ -125,12 +120,12 @@ pub fn Fixtures.wipe(edit self, name: Name) -> Bool {
   @furnace.wipe(edit @demons[Int(name)])
 }
 
-pub fn Fixtures.instruct(edit self, name: Name, rule: Rule, wipes_when_full: Bool) {
+pub fn Fixtures.instruct(edit self, name: Name, orders: Orders) {
   claim @energy() == old @energy()
   claim every other: Name { @demon(other).tape == (old self).demon(other).tape }
-  claim @follows_orders(old self, name, (rule, wipes_when_full))
+  claim @follows_orders(old self, name, orders)
 
-  @demons[Int(name)].instruct(rule, wipes_when_full)
+  @demons[Int(name)].instruct(orders)
 }
 
 // This and the next bring energy in from outside, and return how much.

@@ -1,7 +1,7 @@
 // The hall, which is the gas together with all that it can touch. Other modules can change a Hall
 // only through these methods, so its rules hold whatever the player or the weather does.
 import random { Rng }
-import ./demon { Name, Rule, tape_length }
+import ./demon { Name, Orders, tape_length }
 import ./fixtures { Fixtures }
 import ./lattice { Cell, Heading, cell_count }
 import ./particle { Particle, Speed }
@@ -236,10 +236,10 @@ pub fn Hall.wipe(edit self, name: Name) -> Bool {
   @fixtures.wipe(name)
 }
 
-pub fn Hall.instruct(edit self, name: Name, rule: Rule, wipes_when_full: Bool) {
-  claim @fixtures.follows_orders(old @fixtures, name, (rule, wipes_when_full))
+pub fn Hall.instruct(edit self, name: Name, orders: Orders) {
+  claim @fixtures.follows_orders(old @fixtures, name, orders)
 
-  @fixtures.instruct(name, rule, wipes_when_full)
+  @fixtures.instruct(name, orders)
 }
 
 // ## What comes from outside

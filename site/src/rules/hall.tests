@@ -12,7 +12,7 @@ fn hall_of(floor: Plan) -> Hall {
 }
 
 // A small room inside a larger one. Every side of it has a door, if `rule` is given.
-fn nested_rooms(rule: Rule?) -> Hall {
+fn nested_rooms(rule: demon.Rule?) -> Hall {
   var floor = Plan()
   for cell in lattice.ring(middle, 5) + lattice.ring(middle, 11) { floor.set(cell, :wall) }
   var hall = hall_of(floor)
@@ -25,7 +25,7 @@ fn nested_rooms(rule: Rule?) -> Hall {
     }
 
     expect hall.build(cell, :door(plan.Door { keeper: Name.all[k], outside }))
-    hall.instruct(Name.all[k], chosen, false)
+    hall.instruct(Name.all[k], Orders { rule: chosen, wipes_when_full: false })
   }
 
   hall
