@@ -67,7 +67,8 @@ aside p, dt { color: var(--muted-foreground); }
 .roster b { font-weight: 500; color: var(--keeper); }
 .roster select, .roster button { height: 1.7rem; min-height: 0; padding-block: 0; font-size: 0.85rem; }
 .roster [aria-pressed="true"] { color: var(--work); background: #f3c65922; }
-.roster .wipe { grid-column: span 2; }
+.roster .wipe { grid-area: span 2 / span 2; }
+.account { grid-column: span 2; margin: 0; font-size: 0.8rem; line-height: 1.2; }
 .asleep b { color: var(--muted-foreground); }
 .asleep .wipe { color: var(--night); background: var(--work); }
 .tape { grid-column: span 2; display: grid; grid-template-columns: repeat(24, 1fr); gap: 2px; }

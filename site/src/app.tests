@@ -105,6 +105,11 @@ test "the page shows the same readings as a game that's played without it" {
     == twin.survey.readings().map(reading => wording.room_temperature(reading.degrees))
   expect tab.texts(css("time")) == ["Day 1, 14:00"]
 
+  expect tab.texts(css(".account")) == twin.keepers().map(name => {
+    keeper = fixtures.demon(name)
+    "{keeper.decisions} squares used · {keeper.carried} heat out"
+  })
+
   tape = twin.keepers().flat_map(name => fixtures.demon(name).tape)
   expect tab.count(css(".tape .hot")) == tape.count(square => square.speed == :fast)
   expect tab.count(css(".tape .refused")) == tape.count(square => not square.was_admitted)

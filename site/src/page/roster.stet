@@ -1,7 +1,8 @@
-// The demons that have doors, each with its tape and its orders.
+// The demons that have doors, each with its tape, its orders and its account.
 import icons { Icon }
 import ../rules/demon { Name, Orders, Rule, Square, tape_length }
 import ./session
+import ./wording
 
 pub view Roster() {
   live keepers = session.current.keepers()
@@ -54,6 +55,7 @@ view Keeper(name: Name) {
     <button class="small wipe" aria-label="Wipe {name.title}'s tape" on.click={session.wipe(name)}>
       "Wipe"
     </button>
+    <p class="account">{wording.account(keeper.decisions, keeper.carried)}</p>
   </li>
 }
 

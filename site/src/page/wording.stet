@@ -7,6 +7,12 @@ pub fn degrees(amount: Int) -> Text {
 
 pub fn room_temperature(amount: Int?) -> Text { degrees(amount else return "empty") }
 
+pub fn account(squares: Int, heat: Int) -> Text {
+  noun = if squares == 1 { "square" } else { "squares" }
+  sign = if heat < 0 { "−" } else { "" }
+  "{squares.with_commas()} {noun} used · {sign}{heat.abs().with_commas()} heat out"
+}
+
 // A number as a term of a sum.
 pub fn signed(amount: Int) -> Text {
   "{if amount < 0 { "−" } else { "+" }} {amount.abs().with_commas()}"
@@ -20,5 +26,7 @@ pub fn time(ticks: Int) -> Text {
 
 expect [-7, 0, 31].map(degrees) == ["−7°", "0°", "31°"]
 expect room_temperature(none) == "empty"
+expect account(1505, 0) == "1,505 squares used · 0 heat out"
+expect account(1, -1200) == "1 square used · −1,200 heat out"
 expect [-1200, 5].map(signed) == ["− 1,200", "+ 5"]
 expect time(1500) == "Day 2, 12:00"

@@ -47,6 +47,8 @@ pub type Game {
       (old @hall.plan).gives_door_to(name) or (now.tape == was.tape and now.wiped == was.wiped)
     }
   }
+  // Wiping, turning or losing a door leaves its demon's account as it was.
+  claim every method except [tick] { @hall.fixtures.has_accounts_of(old @hall.fixtures) }
   // What has melted stays melted, and once the swan is gone its time is fixed.
   claim every method { @hall.fixtures.ice.melted >= old @hall.fixtures.ice.melted }
   claim every method {
@@ -157,6 +159,7 @@ pub fn Game.tick(edit self) {
   claim @ticks == old @ticks + 1 and (@lasted == @ticks) == not (old self).is_over()
   claim @hall.plan == old @hall.plan
   claim @hall.has_moved_fairly_since(old @hall)
+  claim @hall.has_counted_heat_since(old @hall)
   claim wipes_only_as_ordered(@hall.fixtures, old @hall.fixtures)
 
   // The furnace is wound as far as it has room, and pays for each square that's wiped.

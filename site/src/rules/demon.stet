@@ -43,19 +43,22 @@ pub data Orders { rule: Rule, wipes_when_full: Bool }
 // What one square of a tape remembers.
 pub data Square { speed: Speed, was_admitted: Bool }
 
-// `decisions` and `wiped` count over the demon's whole life.
+// `decisions`, `wiped` and `carried` count over the demon's whole life. `carried` is the heat that
+// it has carried out: the fast particles that left by its door, less those that came in.
 pub type Demon {
   pub readonly rule: Rule = :sort,
   pub readonly wipes_when_full: Bool = true,
   pub readonly tape: List<Square> = [],
   pub readonly decisions: Int = 0,
   pub readonly wiped: Int = 0,
+  pub readonly carried: Int = 0,
 }
   claim @tape.size <= tape_length
   // Each decision is still on the tape, or else has been wiped from it.
   claim @decisions == @tape.size + @wiped
   claim every method except [instruct] { @orders() == (old self).orders() }
   claim every method except [wipe] { @remembers(old self) }
+  claim every method except [decide] { @account() == (old self).account() }
 
 pub fn Demon.new() -> Demon { Demon {} }
 
@@ -66,6 +69,9 @@ pub fn Demon.is_full(self) -> Bool {
 }
 
 pub fn Demon.orders(self) -> Orders { Orders { rule: @rule, wipes_when_full: @wipes_when_full } }
+
+// The squares that it has used, and the heat that it has carried out.
+pub spec fn Demon.account(self) -> (Int, Int) { (@decisions, @carried) }
 
 // Every square that it had is still in its place. So if the tape was full, it hasn't changed at
 // all.
@@ -85,22 +91,38 @@ pub fn Demon.instruct(edit self, orders: Orders) {
   @wipes_when_full = orders.wipes_when_full
 }
 
+// What a particle that passes adds to its door's account.
+pub spec fn heat_taken_out(speed: Speed, way: Way) -> Int {
+  match (speed, way) {
+    (:fast, :outward) => 1
+    (:fast, :inward) => -1
+    (:slow, _) => 0
+  }
+}
+
 // Whether a particle may pass. A demon is told nothing of the gas but this one particle's speed and
 // way. With a full tape it can't decide at all, and its door swings open for everything.
 pub fn Demon.decide(edit self, speed: Speed, way: Way) -> Bool {
   claim if old @tape.size == tape_length {
-    result and identical(self, old self)
+    result and identical(self, Demon { ..old self, carried: @carried })
   } else {
     result == @rule.admits(speed, way)
       and @tape == old @tape + [Square { speed, was_admitted: result }]
   }
 
   claim @rule == old @rule and @wiped == old @wiped
+  claim @carried == old @carried + (if result { heat_taken_out(speed, way) } else { 0 })
 
-  if @is_full() { return true }
-  was_admitted = @rule.admits(speed, way)
-  @tape.push(Square { speed, was_admitted })
-  @decisions += 1
+  was_admitted = @is_full() or @rule.admits(speed, way)
+  if not @is_full() {
+    @tape.push(Square { speed, was_admitted })
+    @decisions += 1
+  }
+
+  if was_admitted and speed == :fast {
+    @carried += if way == :outward { 1 } else { -1 }
+  }
+
   was_admitted
 }
 

@@ -35,3 +35,20 @@ test "a demon sorts 48 particles, and then none until its tape is wiped" {
   expect not demon.decide(:fast, :inward)
   expect demon.tape == [Square { speed: :fast, was_admitted: false }]
 }
+
+test "a demon counts the fast particles that pass its door, awake or asleep" {
+  var demon = Demon { rule: :pump }
+  for way in [Way.outward, :inward, :outward] {
+    for speed in Speed.all { _ = demon.decide(speed, way) }
+  }
+
+  expect (demon.decisions, demon.carried) == (6, 2)
+
+  while not demon.is_full() { _ = demon.decide(:slow, :inward) }
+  for way in [Way.inward, :inward, :outward, :inward, :inward] {
+    for speed in Speed.all { _ = demon.decide(speed, way) }
+  }
+
+  demon.wipe()
+  expect (demon.decisions, demon.carried) == (48, -1)
+}

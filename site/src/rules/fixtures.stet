@@ -14,6 +14,7 @@ pub type Fixtures { demons: List<Demon>, pub readonly furnace: Furnace, pub read
   claim @demons.sum(keeper => keeper.wiped) == @furnace.spent
   claim every method except [instruct] { @has_orders_of(old self) }
   claim every method except [wipe] { @remembers(old self) }
+  claim every method except [hop] { @has_accounts_of(old self) }
   claim every method except [wind] { @furnace.supplied() == (old @furnace).supplied() }
   claim every method { @ice.melted >= old @ice.melted }
   claim every method {
@@ -34,6 +35,10 @@ pub spec fn Fixtures.has_orders_of(self, earlier: Fixtures) -> Bool {
 
 pub spec fn Fixtures.remembers(self, earlier: Fixtures) -> Bool {
   every name: Name { @demon(name).remembers(earlier.demon(name)) }
+}
+
+pub spec fn Fixtures.has_accounts_of(self, earlier: Fixtures) -> Bool {
+  every name: Name { @demon(name).account() == earlier.demon(name).account() }
 }
 
 // One demon has these orders, and the others have kept theirs.
@@ -74,6 +79,11 @@ pub fn Fixtures.hop(edit self, floor: Plan, mover: Particle, luck: Luck) -> Part
     @demon(name).tape == if decides { keeper.tape + [square] } else { keeper.tape }
   }
 
+  claim every name: Name {
+    @demon(name).carried
+      == (old self).demon(name).carried + heat_carried(floor, mover.cell, result, name)
+  }
+
   next = lattice.neighbor(mover.cell, mover.heading) else return mover.bounced(mover.speed)
   match floor.at(next) {
     :floor => mover.moved(next)
@@ -92,6 +102,14 @@ pub spec fn door_ahead(floor: Plan, cell: Cell, heading: Heading) -> plan.Door? 
   next = try lattice.neighbor(cell, heading)
   :door(door) = floor.at(next) else return none
   if floor.is_passage(next, heading) { door } else { none }
+}
+
+// What a particle that was in the cell `from` has added to a demon's account. It counts just if it
+// has come into that demon's doorway.
+pub spec fn heat_carried(floor: Plan, from: Cell, now: Particle, name: Name) -> Int {
+  :door(door) = floor.at(now.cell) else return 0
+  if now.cell == from or door.keeper != name { return 0 }
+  demon.heat_taken_out(now.speed, door.way_of(now.heading))
 }
 
 pub spec fn Fixtures.can_pay_to_wipe(self, name: Name) -> Bool {

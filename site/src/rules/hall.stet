@@ -24,6 +24,7 @@ pub type Hall {
   claim every one in @particles { @plan.at(one.cell).holds_gas() }
   claim every method except [instruct] { @fixtures.has_orders_of(old @fixtures) }
   claim every method except [wipe] { @fixtures.remembers(old @fixtures) }
+  claim every method except [step, move] { @fixtures.has_accounts_of(old @fixtures) }
   claim every method except [wind_furnace] {
     @fixtures.furnace.supplied() == (old @fixtures.furnace).supplied()
   }
@@ -102,6 +103,27 @@ spec fn Hall.spares_idle_tapes(self, earlier: Hall) -> Bool {
   }
 }
 
+// What the first `count` particles have added to a demon's account, between two ticks.
+spec fn heat_carried_by(
+  floor: Plan,
+  before: [Particle],
+  after: [Particle],
+  count: Int,
+  name: Name,
+) -> Int {
+  range_list(0, count)
+    .sum(index => fixtures.heat_carried(floor, before[index].cell, after[index], name))
+}
+
+// Each account has counted every fast particle that has come into that doorway, once.
+pub spec fn Hall.has_counted_heat_since(self, earlier: Hall) -> Bool {
+  every name: Name {
+    @fixtures.demon(name).carried
+      == earlier.fixtures.demon(name).carried
+        + heat_carried_by(@plan, earlier.particles, @particles, @particles.size, name)
+  }
+}
+
 spec fn count_asking(floor: Plan, particles: [Particle], name: Name) -> Int {
   particles.count(
     one => not one.is_midway and fixtures.door_ahead(floor, one.cell, one.heading)?.keeper == name
@@ -123,6 +145,7 @@ pub fn Hall.energy(self) -> Int { energy_of(@particles) + @fixtures.energy() }
 pub fn Hall.step(edit self, edit dice: Rng) {
   claim @has_moved_fairly_since(old self)
   claim @spares_idle_tapes(old self)
+  claim @has_counted_heat_since(old self)
 
   @collide(edit dice)
   @move(edit dice)
@@ -170,6 +193,7 @@ fn Hall.collide(edit self, edit dice: Rng) {
 fn Hall.move(edit self, edit dice: Rng) {
   claim @has_moved_fairly_since(old self)
   claim @spares_idle_tapes(old self)
+  claim @has_counted_heat_since(old self)
 
   // Each particle that asks takes one square, until there are none left.
   claim every name: Name {
@@ -186,6 +210,12 @@ fn Hall.move(edit self, edit dice: Rng) {
           + count_asking(@plan, (old @particles)[..index], name),
         tape_length,
       )
+    }
+
+    invariant every name: Name {
+      @fixtures.demon(name).carried
+        == (old @fixtures).demon(name).carried
+          + heat_carried_by(@plan, old @particles, @particles, index, name)
     }
 
     one = @particles[index]
