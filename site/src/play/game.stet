@@ -5,6 +5,7 @@ import ../rules/demon { Name, Orders }
 import ../rules/fixtures { Fixtures }
 import ../rules/furnace
 import ../rules/hall { Hall }
+import ../rules/hours { Hour }
 import ../rules/lattice { Cell, Heading, hops_between }
 import ../rules/plan { Door, Plan, Tile }
 import ./drafting
@@ -145,6 +146,8 @@ pub fn Game.layout(self) -> Layout { Layout(@hall.plan, @hall.fixtures) }
 
 pub fn Game.is_over(self) -> Bool { @hall.fixtures.ice.is_gone() }
 
+pub fn Game.hour(self) -> Hour { sky.hour_at(@ticks) }
+
 // The time that counts for a best. While the swan stands, it moves on only as the clock's reading
 // does, so that it needn't be saved at every tick.
 pub fn Game.earned(self) -> Int {
@@ -155,10 +158,12 @@ pub fn Game.earned(self) -> Int {
   if @is_over() { @lasted } else { sky.start_of_reading(@lasted) }
 }
 
+// The clock moves on first, so the hops that are shown go by the hour that's shown with them.
 pub fn Game.tick(edit self) {
   claim @ticks == old @ticks + 1 and (@lasted == @ticks) == not (old self).is_over()
   claim @hall.plan == old @hall.plan
-  claim @hall.has_moved_fairly_since(old @hall)
+  claim @hall.has_moved_fairly_since(old @hall, @hour())
+  claim @hall.has_kept_bolts_since(old @hall, @hour())
   claim @hall.has_counted_heat_since(old @hall)
   claim wipes_only_as_ordered(@hall.fixtures, old @hall.fixtures)
 
@@ -174,7 +179,7 @@ pub fn Game.tick(edit self) {
   if @candle is some(flame) { weather.burn(edit @hall, flame, swan_at) }
   @hall.wind_furnace(@scene.work_per_tick)
   if @ticks % ticks_per_stroke == 0 { @wipe_a_full_tape() }
-  @hall.step(edit @dice)
+  @hall.step(@hour(), edit @dice)
   @survey.update(@hall)
 }
 

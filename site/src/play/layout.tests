@@ -1,3 +1,4 @@
+import ../rules/hours { Shift }
 import ../rules/lattice { Heading }
 import ../rules/plan { Door, Tile }
 import ./drafting
@@ -101,10 +102,26 @@ test "text with a cell or a demon too few, or a word that isn't known, can't be 
   text = json.encode(marked())
   (part, damaged) = each(
     (`"tiles":["frame",`, `"tiles":[`),
-    (`,{"rule":"pump","wipes_when_full":true}`, ""),
+    (`,{"rule":"pump","wipes_when_full":true,"hours":"always"}`, ""),
     (`"pump"`, `"swap"`),
     (`"maxwell"`, `"laplace"`),
   )
   expect json.try_decode<Layout>(text) == marked()
   expect json.try_decode<Layout>(text.replace(part, damaged)) is none
+}
+
+test "a layout that was saved before there were hours loads whole, with Always" {
+  text = json.encode(marked()).replace(`,"hours":"always"`, "")
+  expect not text.contains("hours") and text.ends_with(`{"rule":"pump","wipes_when_full":true}]}`)
+  loaded = json.decode<Layout>(text)
+  expect loaded == marked() and loaded.orders.all(orders => orders.hours == :always)
+}
+
+test "text with impossible hours can't be read" {
+  var saved = marked()
+  saved.orders[0].hours = :daily(Shift { from: 22, until: 6 })
+  text = json.encode(saved)
+  impossible = each("25", "24", "-1", "6", "22.5", "null")
+  expect json.try_decode<Layout>(text) == saved
+  expect json.try_decode<Layout>(text.replace(`"from":22`, `"from":` + impossible)) is none
 }

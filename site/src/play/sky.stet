@@ -2,6 +2,7 @@
 // from morning to evening. Each day is hotter than the last.
 import math { pi }
 import shading { Vec2, mix, saturate, sin, smoothstep, vec2 }
+import ../rules/hours { Hour }
 import ../rules/temperature { Degrees }
 
 pub const ticks_per_day = 1200
@@ -23,6 +24,14 @@ fn minutes_at(ticks: Int) -> Int {
 
 pub fn day_at(ticks: Int) -> Int {
   1 + ticks / ticks_per_day + minutes_at(ticks) / minutes_per_day
+}
+
+// The hour that the clock shows.
+pub fn hour_at(ticks: Int) -> Hour {
+  require ticks >= 0
+  claim result == (6 + ticks / 50) % 24
+
+  minutes_at(ticks) % minutes_per_day / 60
 }
 
 // The time of day, to the last half hour.

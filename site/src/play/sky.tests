@@ -4,6 +4,12 @@ test "the clock starts at sunrise, and the day changes at midnight" {
   expect [0, 899, 900, 1200].map(day_at) == [1, 1, 2, 2]
 }
 
+test "the hour is the one that the clock shows" {
+  for ticks in 0..2500 {
+    expect clock_at(ticks).starts_with(hour_at(ticks).zero_pad(2))
+  }
+}
+
 test "the sun crosses the floor from left to right, and is gone at night" {
   (left, right) = (vec2(12, 18), vec2(40, 18))
   expect Sky.at(200).sun_on(left) > 0.8 and Sky.at(200).sun_on(right) == 0

@@ -29,7 +29,7 @@ fn readings_of_room(radius: Int, speeds: [Speed]) -> List<Int?> {
     Hall.new(floor, speeds.map(speed => Particle { cell: middle, heading: :east, speed }))
   var survey = Survey.new(inside), seen = List<Int?>()
   for _ in 0..200 {
-    inside.step(edit dice)
+    inside.step(12, edit dice)
     survey.update(inside)
     seen.push(survey.readings()[1].degrees)
   }

@@ -1,4 +1,5 @@
 // The demons who keep the doors. Each has a rule to sort by, and a tape that its decisions fill.
+import ./hours { Hours }
 import ./particle { Speed }
 
 pub const tape_length = 48
@@ -37,8 +38,8 @@ pub table Rule.admits(self, speed: Speed, way: Way) -> Bool {
 // No rule works against the room that it guards, by letting a fast particle in.
 claim every rule: Rule { not rule.admits(:fast, :inward) }
 
-// All that the player chooses for a demon.
-pub data Orders { rule: Rule, wipes_when_full: Bool }
+// All that the player chooses for a demon. Older layouts were saved without hours.
+pub data Orders { rule: Rule, wipes_when_full: Bool, hours: Hours = :always }
 
 // What one square of a tape remembers.
 pub data Square { speed: Speed, was_admitted: Bool }
@@ -48,6 +49,7 @@ pub data Square { speed: Speed, was_admitted: Bool }
 pub type Demon {
   pub readonly rule: Rule = :sort,
   pub readonly wipes_when_full: Bool = true,
+  pub readonly hours: Hours = :always,
   pub readonly tape: List<Square> = [],
   pub readonly decisions: Int = 0,
   pub readonly wiped: Int = 0,
@@ -68,7 +70,9 @@ pub fn Demon.is_full(self) -> Bool {
   @tape.size == tape_length
 }
 
-pub fn Demon.orders(self) -> Orders { Orders { rule: @rule, wipes_when_full: @wipes_when_full } }
+pub fn Demon.orders(self) -> Orders {
+  Orders { rule: @rule, wipes_when_full: @wipes_when_full, hours: @hours }
+}
 
 // The squares that it has used, and the heat that it has carried out.
 pub spec fn Demon.account(self) -> (Int, Int) { (@decisions, @carried) }
@@ -85,10 +89,12 @@ pub fn Demon.instruct(edit self, orders: Orders) {
     ..old self,
     rule: orders.rule,
     wipes_when_full: orders.wipes_when_full,
+    hours: orders.hours,
   })
 
   @rule = orders.rule
   @wipes_when_full = orders.wipes_when_full
+  @hours = orders.hours
 }
 
 // What a particle that passes adds to its door's account.

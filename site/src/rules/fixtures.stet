@@ -1,6 +1,7 @@
 // The demons, the furnace and the ice, which are all that a particle can change by running into it.
 import ./demon { Demon, Name, Orders, Square }
 import ./furnace { Furnace }
+import ./hours { Hour }
 import ./ice { Ice }
 import ./lattice { Cell, Heading }
 import ./particle { Particle, Speed, quantum }
@@ -49,7 +50,7 @@ pub spec fn Fixtures.follows_orders(self, earlier: Fixtures, name: Name, orders:
 }
 
 // Starts a particle's next hop, and returns it as it is after that.
-pub fn Fixtures.hop(edit self, floor: Plan, mover: Particle, luck: Luck) -> Particle {
+pub fn Fixtures.hop(edit self, floor: Plan, mover: Particle, hour: Hour, luck: Luck) -> Particle {
   claim @energy() + result.energy() == old @energy() + mover.energy()
   claim result.cell == mover.cell or floor.at(result.cell).holds_gas()
   claim result.cell == mover.cell or lattice.neighbor(mover.cell, mover.heading) == result.cell
@@ -62,19 +63,24 @@ pub fn Fixtures.hop(edit self, floor: Plan, mover: Particle, luck: Luck) -> Part
   spec struck = floor.ahead(mover.cell, mover.heading)
   claim (struck == :plinth or @ice == old @ice) and (struck == :furnace or @furnace == old @furnace)
 
-  // A particle that comes to a door gets through just if the keeper's tape is full, or its rule
-  // admits that particle. In the second case the decision takes a square, and no other hop does.
+  // A particle that comes to a door in its keeper's hours gets through just if the tape is full, or
+  // the rule admits that particle. In the second case the decision takes a square, and no other hop
+  // does. At any other hour the door is bolted, and the particle bounces as it would off a wall.
   spec door = door_ahead(floor, mover.cell, mover.heading)
   claim if door is some(met) {
     keeper = (old self).demon(met.keeper)
-    (result.cell != mover.cell)
-      == (keeper.is_full() or keeper.rule.admits(mover.speed, met.way_of(mover.heading)))
+    if keeper.hours.has(hour) {
+      (result.cell != mover.cell)
+        == (keeper.is_full() or keeper.rule.admits(mover.speed, met.way_of(mover.heading)))
+    } else {
+      result == mover.bounced(mover.speed) and identical(self, old self)
+    }
   }
 
   claim if result.cell != mover.cell and floor.at(result.cell) is :door(_) { door is not none }
   claim every name: Name {
     keeper = (old self).demon(name)
-    decides = door?.keeper == name and not keeper.is_full()
+    decides = door?.keeper == name and keeper.hours.has(hour) and not keeper.is_full()
     square = Square { speed: mover.speed, was_admitted: result.cell != mover.cell }
     @demon(name).tape == if decides { keeper.tape + [square] } else { keeper.tape }
   }
@@ -88,7 +94,8 @@ pub fn Fixtures.hop(edit self, floor: Plan, mover: Particle, luck: Luck) -> Part
   match floor.at(next) {
     :floor => mover.moved(next)
     :door(met) if floor.is_passage(next, mover.heading) => {
-      is_admitted = @demons[Int(met.keeper)].decide(mover.speed, met.way_of(mover.heading))
+      edit keeper = @demons[Int(met.keeper)]
+      is_admitted = keeper.hours.has(hour) and keeper.decide(mover.speed, met.way_of(mover.heading))
       if is_admitted { mover.moved(next) } else { mover.bounced(mover.speed) }
     }
     :plinth => mover.bounced(@ice.touch(mover.speed, luck))

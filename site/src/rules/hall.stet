@@ -3,6 +3,7 @@
 import random { Rng }
 import ./demon { Name, Orders, tape_length }
 import ./fixtures { Fixtures }
+import ./hours { Hour }
 import ./lattice { Cell, Heading, cell_count }
 import ./particle { Particle, Speed }
 import ./plan { Plan, Tile }
@@ -66,13 +67,15 @@ spec fn is_ready_in(floor: Plan, one: Particle, cell: Cell) -> Bool {
 }
 
 // What a tick does with a particle. One that's midway finishes its hop. Any other goes a cell on or
-// turns back, and where it met a door, that door's keeper followed its rule or had a full tape.
+// turns back. One that met a bolted door turned back, and at any other door the keeper followed its
+// rule or had a full tape.
 spec fn has_moved_fairly(
   floor: Plan,
   was: Particle,
   now: Particle,
   before: Fixtures,
   after: Fixtures,
+  hour: Hour,
 ) -> Bool {
   if was.is_midway { return now.cell == was.cell and not now.is_midway }
   has_passed = now.cell != was.cell
@@ -83,6 +86,7 @@ spec fn has_moved_fairly(
   door = fixtures.door_ahead(floor, was.cell, heading)
     else return has_passed == (floor.ahead(was.cell, heading) == :floor)
   keeper = before.demon(door.keeper)
+  if not keeper.hours.has(hour) { return not has_passed }
   is_asleep = keeper.is_full() and after.demon(door.keeper).wiped == keeper.wiped
   if is_asleep or keeper.rule.admits(now.speed, door.way_of(heading)) { return has_passed }
 
@@ -90,9 +94,9 @@ spec fn has_moved_fairly(
   not has_passed or after.demon(door.keeper).is_full()
 }
 
-pub spec fn Hall.has_moved_fairly_since(self, earlier: Hall) -> Bool {
+pub spec fn Hall.has_moved_fairly_since(self, earlier: Hall, hour: Hour) -> Bool {
   @particles.size == earlier.particles.size and every index, was in earlier.particles {
-    has_moved_fairly(@plan, was, @particles[index], earlier.fixtures, @fixtures)
+    has_moved_fairly(@plan, was, @particles[index], earlier.fixtures, @fixtures, hour)
   }
 }
 
@@ -100,6 +104,21 @@ pub spec fn Hall.has_moved_fairly_since(self, earlier: Hall) -> Bool {
 spec fn Hall.spares_idle_tapes(self, earlier: Hall) -> Bool {
   every name: Name {
     @plan.gives_door_to(name) or @fixtures.demon(name).tape == earlier.fixtures.demon(name).tape
+  }
+}
+
+// No particle has come into the doorway of a demon that's outside its hours, and that demon has
+// used no square and carried no heat.
+pub spec fn Hall.has_kept_bolts_since(self, earlier: Hall, hour: Hour) -> Bool {
+  none_came_in = every index, one in @particles {
+    if @plan.at(one.cell) is :door(door) and not @fixtures.demon(door.keeper).hours.has(hour) {
+      one.cell == earlier.particles[index].cell
+    }
+  }
+
+  none_came_in and every name: Name {
+    (now, was) = (@fixtures.demon(name), earlier.fixtures.demon(name))
+    now.hours.has(hour) or now.account() == was.account()
   }
 }
 
@@ -124,9 +143,11 @@ pub spec fn Hall.has_counted_heat_since(self, earlier: Hall) -> Bool {
   }
 }
 
-spec fn count_asking(floor: Plan, particles: [Particle], name: Name) -> Int {
+// No particle gets to ask at a bolted door.
+spec fn Hall.count_asking(self, particles: [Particle], name: Name, hour: Hour) -> Int {
+  if not @fixtures.demon(name).hours.has(hour) { return 0 }
   particles.count(
-    one => not one.is_midway and fixtures.door_ahead(floor, one.cell, one.heading)?.keeper == name
+    one => not one.is_midway and fixtures.door_ahead(@plan, one.cell, one.heading)?.keeper == name
   )
 }
 
@@ -142,13 +163,14 @@ pub fn Hall.new(floor: Plan, take particles: List<Particle>) -> Hall {
 pub fn Hall.energy(self) -> Int { energy_of(@particles) + @fixtures.energy() }
 
 // One tick, in which the particles that share a cell collide, and then all of them move.
-pub fn Hall.step(edit self, edit dice: Rng) {
-  claim @has_moved_fairly_since(old self)
+pub fn Hall.step(edit self, hour: Hour, edit dice: Rng) {
+  claim @has_moved_fairly_since(old self, hour)
   claim @spares_idle_tapes(old self)
   claim @has_counted_heat_since(old self)
+  claim @has_kept_bolts_since(old self, hour)
 
   @collide(edit dice)
-  @move(edit dice)
+  @move(hour, edit dice)
 }
 
 fn Hall.collide(edit self, edit dice: Rng) {
@@ -190,15 +212,16 @@ fn Hall.collide(edit self, edit dice: Rng) {
   }
 }
 
-fn Hall.move(edit self, edit dice: Rng) {
-  claim @has_moved_fairly_since(old self)
+fn Hall.move(edit self, hour: Hour, edit dice: Rng) {
+  claim @has_moved_fairly_since(old self, hour)
   claim @spares_idle_tapes(old self)
   claim @has_counted_heat_since(old self)
+  claim @has_kept_bolts_since(old self, hour)
 
   // Each particle that asks takes one square, until there are none left.
   claim every name: Name {
     @fixtures.demon(name).tape.size == min(
-      (old @fixtures).demon(name).tape.size + count_asking(@plan, old @particles, name),
+      (old @fixtures).demon(name).tape.size + (old self).count_asking(old @particles, name, hour),
       tape_length,
     )
   }
@@ -207,7 +230,7 @@ fn Hall.move(edit self, edit dice: Rng) {
     invariant every name: Name {
       @fixtures.demon(name).tape.size == min(
         (old @fixtures).demon(name).tape.size
-          + count_asking(@plan, (old @particles)[..index], name),
+          + (old self).count_asking((old @particles)[..index], name, hour),
         tape_length,
       )
     }
@@ -222,7 +245,7 @@ fn Hall.move(edit self, edit dice: Rng) {
     @particles[index] = if one.is_midway {
       Particle { ..one, is_midway: false }
     } else {
-      @fixtures.hop(@plan, one, dice.below(luck_range))
+      @fixtures.hop(@plan, one, hour, dice.below(luck_range))
     }
   }
 }

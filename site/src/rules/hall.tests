@@ -34,7 +34,7 @@ fn nested_rooms(rule: demon.Rule?) -> Hall {
 fn run(edit hall: Hall, ticks: Int, wipes: Bool) {
   var dice = random.new(2)
   for _ in 0..ticks {
-    hall.step(edit dice)
+    hall.step(12, edit dice)
     if not wipes { continue }
     for name in Name.all { _ = hall.wipe(name) }
   }
