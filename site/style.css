@@ -69,8 +69,12 @@ aside p, dt { color: var(--muted-foreground); }
 .roster [aria-pressed="true"] { color: var(--work); background: #f3c65922; }
 .roster .wipe { grid-area: span 2 / span 2; }
 .account { grid-column: span 2; margin: 0; font-size: 0.8rem; line-height: 1.2; }
-.asleep b { color: var(--muted-foreground); }
-.asleep .wipe { color: var(--night); background: var(--work); }
+.duty { display: flex; align-items: center; gap: 0.25rem; font-size: 0.85rem; color: var(--muted-foreground); }
+.timetable { grid-column: span 3; display: flex; align-items: center; gap: 0.2rem; }
+.timetable select { width: auto; min-width: 0; padding-inline: 0.4rem 1.3rem; background-position: right 0.2rem center; }
+.asleep b, .bolted b { color: var(--muted-foreground); }
+.bolted .duty { font-weight: 600; color: var(--foreground); }
+.full .wipe { color: var(--night); background: var(--work); }
 .tape { grid-column: span 2; display: grid; grid-template-columns: repeat(24, 1fr); gap: 2px; }
 .tape i { aspect-ratio: 1; border-radius: 1px; background: var(--line); }
 .tape .hot, .tape .cold { background: currentColor; }

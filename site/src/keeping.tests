@@ -2,7 +2,8 @@
 import json
 import test_tabs { BrowserTab, css, open_tab, role, wait }
 import ./looking {
-  color_at, drag, is_brass, let_pass, open_hall, place_of, point_at, press, spot, take_picture,
+  clock, color_at, drag, is_brass, let_pass, open_hall, place_of, point_at, press, run_to, spot,
+  take_picture,
 }
 import ./play/layout { Layout }
 import ./play/scene { Scene }
@@ -13,23 +14,6 @@ import ./rules/plan { Door, Tile }
 with test_tabs
 
 fn best(tab: BrowserTab) -> List<Text> { tab.texts(css(".record")) }
-
-fn clock(tab: BrowserTab) -> Text { tab.texts(css("time")).join("") }
-
-// Hurries until the clock has this reading, and leaves it paused there.
-fn run_to(tab: BrowserTab, reading: Str) {
-  if tab.attribute("Pause", "aria-pressed") == "true" { tab.press("p") }
-  tab.set_frame_rate(4)
-  tab.press("h")
-  for _ in 0..100 {
-    if clock(tab) == reading { break }
-    wait(250ms)
-  }
-
-  tab.press("h")
-  tab.press("p")
-  expect clock(tab) == reading
-}
 
 test "a standing swan sets a best time, which a shorter game leaves as it was" {
   set_time_limit(8m)

@@ -30,6 +30,29 @@ pub fn let_pass(tab: BrowserTab, time: Duration) {
   wait(250ms)
 }
 
+pub fn clock(tab: BrowserTab) -> Text { tab.texts(css("time")).join("") }
+
+// Hurries until the clock has this reading, and leaves it paused there.
+pub fn run_to(tab: BrowserTab, reading: Str) {
+  if tab.attribute("Pause", "aria-pressed") == "true" { tab.press("p") }
+  tab.set_frame_rate(4)
+  tab.press("h")
+  for _ in 0..500 {
+    if clock(tab) == reading { break }
+    wait(250ms)
+  }
+
+  tab.press("h")
+  tab.press("p")
+  expect clock(tab) == reading
+}
+
+pub fn set_shift(tab: BrowserTab, name: Str, from: Str, until: Str) {
+  tab.type("{name}'s hours", "Daily")
+  tab.type("{name} works from", from)
+  tab.type("{name} works until", until)
+}
+
 pub fn spot(column: Int, row: Int) -> Vec2 { geometry.center_of(row * lattice.columns + column) }
 
 // A place on the floor, in pixels from the canvas's corner.

@@ -1,7 +1,8 @@
 // The demons that have doors, each with its tape, its orders and its account.
 import icons { Icon }
-import ../rules/demon { Name, Orders, Rule, Square, tape_length }
+import ../rules/demon { Duty, Name, Orders, Rule, Square, tape_length }
 import ./session
+import ./timetable { Timetable }
 import ./wording
 
 pub view Roster() {
@@ -18,11 +19,17 @@ pub view Roster() {
   </section>
 }
 
+table icon_of(duty: Duty) -> icons.Drawing {
+  :working => icons.eye
+  :asleep  => icons.moon
+  :bolted  => icons.lock
+}
+
 view Keeper(name: Name) {
   keeper = session.current.hall.fixtures.demon(name)
-  orders = keeper.orders()
+  (orders, duty) = (keeper.orders(), keeper.duty_at(session.current.hour()))
 
-  <li class.asleep={keeper.is_full()}>
+  <li class={duty.name} class.full={keeper.is_full()}>
     <b>{name.title}</b>
     <select
       aria-label="{name.title}'s rule"
@@ -51,6 +58,12 @@ view Keeper(name: Name) {
     >
       <Icon name={icons.repeat}/>
     </button>
+    <span class="duty"><Icon name={icon_of(duty)}/>{duty.title}</span>
+    <Timetable
+      name={name}
+      given={orders.hours}
+      on.set={session.instruct(name, Orders { ..orders, hours: value })}
+    />
     <Tape squares={keeper.tape}/>
     <button class="small wipe" aria-label="Wipe {name.title}'s tape" on.click={session.wipe(name)}>
       "Wipe"

@@ -1,5 +1,5 @@
 // The demons who keep the doors. Each has a rule to sort by, and a tape that its decisions fill.
-import ./hours { Hours }
+import ./hours { Hour, Hours }
 import ./particle { Speed }
 
 pub const tape_length = 48
@@ -41,6 +41,12 @@ claim every rule: Rule { not rule.admits(:fast, :inward) }
 // All that the player chooses for a demon. Older layouts were saved without hours.
 pub data Orders { rule: Rule, wipes_when_full: Bool, hours: Hours = :always }
 
+pub table Duty | title: Str {
+  working      | "Working"
+  asleep       | "Asleep"
+  bolted       | "Bolted"
+}
+
 // What one square of a tape remembers.
 pub data Square { speed: Speed, was_admitted: Bool }
 
@@ -68,6 +74,12 @@ pub fn Demon.is_full(self) -> Bool {
   claim result == (@tape.size >= 48)
 
   @tape.size == tape_length
+}
+
+// A bolt shuts even the door of a demon that would be asleep.
+pub fn Demon.duty_at(self, hour: Hour) -> Duty {
+  if not @hours.has(hour) { return :bolted }
+  if @is_full() { :asleep } else { :working }
 }
 
 pub fn Demon.orders(self) -> Orders {
