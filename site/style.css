@@ -71,7 +71,7 @@ aside p, dt { color: var(--muted-foreground); }
 .account { grid-column: span 2; margin: 0; font-size: 0.8rem; line-height: 1.2; }
 .duty { display: flex; align-items: center; gap: 0.25rem; font-size: 0.85rem; color: var(--muted-foreground); }
 .timetable { grid-column: span 3; display: flex; align-items: center; gap: 0.2rem; }
-.timetable select { width: auto; min-width: 0; padding-inline: 0.4rem 1.3rem; background-position: right 0.2rem center; }
+.timetable select { width: auto; min-width: 0; padding-inline: 0.4rem 1.3rem; background-position: right 0.675rem center, right 0.3rem center; }
 .asleep b, .bolted b { color: var(--muted-foreground); }
 .bolted .duty { font-weight: 600; color: var(--foreground); }
 .full .wipe { color: var(--night); background: var(--work); }

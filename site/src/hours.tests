@@ -1,7 +1,11 @@
 // Tests of the demons' hours, as the page sets, shows and keeps them.
 import json
+import shading { vec2 }
 import test_tabs { BrowserTab, css, open_tab }
-import ./looking { clock, let_pass, open_hall, press, run_to, set_shift, spot }
+import ./looking {
+  clock, color_at, is_green, is_red, is_steel, let_pass, open_hall, press, run_to, set_shift, spot,
+  take_picture, tape_colors,
+}
 import ./play/layout
 import ./rules/lattice
 
@@ -100,6 +104,23 @@ test "a bolted demon keeps its full tape until the furnace wipes it, and its hou
   press(tab, spot(40, 5))
   expect tab.texts(css(".bolted b")) == ["Maxwell"] and accounts(tab)[0] == account
   expect account.starts_with("48 squares used")
+}
+
+test "a bolted door has a padlock, and no arrows and no demon, even while the game is paused" {
+  set_time_limit(8m)
+  tab = open_hall()
+  tab.click("Pause")
+  door = spot(17, 11)
+  for (choice, is_bolted) in [("Never", true), ("Always", false)] {
+    tab.type("Maxwell's hours", choice)
+    take_picture(tab)
+    for on_padlock in [vec2(-0.45, 0.4), vec2(0.45, 0.4), vec2(0, -1.04)] {
+      expect is_steel(color_at(tab, door + on_padlock)) == is_bolted
+    }
+
+    expect is_red(color_at(tab, door + vec2(0, -1.1))) != is_bolted
+    expect tape_colors(tab, door).any(is_green) != is_bolted
+  }
 }
 
 test "hours outlast a reload, and make starting over ask" {

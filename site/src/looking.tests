@@ -123,4 +123,6 @@ pub fn is_gold(color: TestColor) -> Bool { color.r > 200 and color.g > 160 and c
 
 pub fn is_ivory(color: TestColor) -> Bool { color.r > 220 and color.g > 210 and color.b > 190 }
 
+pub fn is_steel(color: TestColor) -> Bool { color.b >= color.r > 180 and color.g > 180 }
+
 pub fn is_spark(color: TestColor) -> Bool { color.r > 245 and color.g > 225 }

@@ -1,10 +1,12 @@
 // The demons. Each walks round its tape as it writes, and falls asleep when it comes to the end.
+// Outside its hours it isn't there.
 import gpu
 import graphics { Fragment, RenderPass }
 import math { tau }
 import shading { Quad, Rgb, Rgba, Vec2, black, fract, mix, rgb, sin, smoothstep, vec2 }
 import ../play/geometry { center_of }
 import ../rules/hall { Hall }
+import ../rules/hours { Hour }
 import ./doors
 import ./motion { Motion }
 import ./shapes { coverage, to_line }
@@ -17,9 +19,11 @@ const horn = rgb(1.2, 1.05, 0.7)
 // `gaze` points at the door. `wakefulness` is how far the eyes are open, from 0.0 to 1.0.
 data Face { center: Vec2, gaze: Vec2, skin: Rgb, wakefulness: F32, mouth: F32 }
 
-pub fn draw(edit pass: RenderPass, shown: Hall, moving: Motion, pixel_size: F32) {
-  faces = shown.plan.doors().map(((cell, door)) => {
-    (pose, is_asleep) = (moving.pose(door.keeper), shown.fixtures.demon(door.keeper).is_full())
+pub fn draw(edit pass: RenderPass, shown: Hall, hour: Hour, moving: Motion, pixel_size: F32) {
+  faces = shown.plan.doors().filter_map(((cell, door)) => {
+    duty = shown.fixtures.demon(door.keeper).duty_at(hour)
+    if duty == :bolted { return none }
+    (pose, is_asleep) = (moving.pose(door.keeper), duty == :asleep)
     own_time = moving.seconds + F32(Int(door.keeper)) * 0.37
     is_blinking = fract(own_time / 3) > 0.96
     center = doors.place_on_tape(center_of(cell), pose.written)

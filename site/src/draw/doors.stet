@@ -1,4 +1,5 @@
 // The doors. Each has two leaves, arrows that show its rule, and its keeper's tape in a ring.
+// One that's bolted has a bar and a padlock in place of the arrows.
 import gpu
 import graphics { Fragment, RenderPass }
 import math { pi, tau }
@@ -6,6 +7,7 @@ import shading { Quad, Rgb, Rgba, Vec2, black, direction, exp, rgb, sin, vec2 }
 import ../play/geometry { center_of, step_of }
 import ../rules/demon { Demon, Rule, Way, tape_length }
 import ../rules/hall { Hall }
+import ../rules/hours { Hour }
 import ../rules/lattice { Cell, Heading }
 import ../rules/particle { Speed }
 import ../rules/plan { Door, Plan }
@@ -17,6 +19,7 @@ import ./strokes { Stroke }
 pub const tape_radius: F32 = 2.05
 const leaf_length: F32 = 0.72
 const ivory = rgb(1.3, 1.15, 0.85)
+const steel = rgb(0.75, 0.85, 1)
 const blank = rgb(0.1, 0.088, 0.075)
 
 // The dark band that a tape's squares lie on.
@@ -31,13 +34,18 @@ pub fn draw_mats(edit pass: RenderPass, floor: Plan, pixel_size: F32) {
   strokes.draw(edit pass, mats, pixel_size)
 }
 
-pub fn draw(edit pass: RenderPass, shown: Hall, moving: Motion, pixel_size: F32) {
+pub fn draw(edit pass: RenderPass, shown: Hall, hour: Hour, moving: Motion, pixel_size: F32) {
   var lines = List<Stroke>(), bands = List<Band>(), marks = List<Mark>()
   for (cell, door) in shown.plan.doors() {
     (keeper, pose) = (shown.fixtures.demon(door.keeper), moving.pose(door.keeper))
     (center, outward) = (center_of(cell), outward_from(shown.plan, cell, door))
     lines.extend(leaves(center, outward, pose.openness))
-    if not keeper.is_full() { lines.extend(arrows(center, outward, keeper.rule)) }
+    match keeper.duty_at(hour) {
+      :working => lines.extend(arrows(center, outward, keeper.rule))
+      :bolted => lines.extend(bolt(center, outward) + padlock(center))
+      :asleep => {}
+    }
+
     bands.push(Band { center, rim: rim_color(keeper, moving.seconds) })
     marks.extend(marks_of(center, keeper, pose))
   }
@@ -104,6 +112,48 @@ fn arrows(center: Vec2, outward: Vec2, rule: Rule) -> List<Stroke> {
   }
 
   lines
+}
+
+// A bar that lies across the doorway, and a small arrowhead that still shows the way out.
+fn bolt(center: Vec2, outward: Vec2) -> List<Stroke> {
+  (across, tip, color) = (outward.perpendicular(), center + outward * 1.62, (steel * 0.35).opaque())
+  outlined([
+    Stroke { from: center - across * 1.35, to: center + across * 1.35, radius: 0.22, color },
+    Stroke { from: tip, to: tip + (across - outward) * 0.28, radius: 0.07, color },
+    Stroke { from: tip, to: tip - (across + outward) * 0.28, radius: 0.07, color },
+  ])
+}
+
+// It hangs upright, whichever way the wall runs. Its body is a stack of strokes.
+fn padlock(center: Vec2) -> List<Stroke> {
+  arch = List.filled_by(9, k => vec2(0, -0.62) + direction(-pi * F32(k) / 8) * 0.42)
+  bends = [vec2(0.42, 0)] + arch + [vec2(-0.42, 0)]
+  shackle = List.filled_by(bends.size - 1, k => Stroke {
+    from: center + bends[k],
+    to: center + bends[k + 1],
+    radius: 0.11,
+    color: steel.opaque(),
+  })
+
+  body = List.filled_by(7, k => Stroke {
+    from: center + vec2(-0.55, F32(k) * 0.125 - 0.05),
+    to: center + vec2(0.55, F32(k) * 0.125 - 0.05),
+    radius: 0.18,
+    color: steel.opaque(),
+  })
+
+  keyhole = Stroke {
+    from: center + vec2(0, 0.15),
+    to: center + vec2(0, 0.5),
+    radius: 0.12,
+    color: black.opaque(),
+  }
+
+  outlined(shackle + body) + [keyhole]
+}
+
+fn outlined(lines: [Stroke]) -> List<Stroke> {
+  lines.map(line => Stroke { ..line, radius: line.radius + 0.08, color: black.opaque() }) + lines
 }
 
 // The rim of a full tape pulses, to ask for a wipe.

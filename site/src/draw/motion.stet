@@ -2,6 +2,7 @@
 import shading { exp, mix }
 import ../rules/demon { Name }
 import ../rules/hall { Hall }
+import ../rules/hours { Hour }
 
 // `written` follows the number of squares on a demon's tape, and `openness` how far its door is
 // open, from 0.0 to 1.0. `last_wipe` is the number of squares that its latest wipe took.
@@ -21,12 +22,12 @@ pub fn Motion.new() -> Motion { Motion { poses: List.filled(Name.all.size, Pose 
 
 pub fn Motion.pose(self, name: Name) -> Pose { @poses[Int(name)] }
 
-pub fn Motion.follow(edit self, shown: Hall, seconds: F32) {
+pub fn Motion.follow(edit self, shown: Hall, hour: Hour, seconds: F32) {
   @seconds = (@seconds + seconds) % 600
   ease = 1 - exp(seconds * -14)
   for (cell, door) in shown.plan.doors() {
     keeper = shown.fixtures.demon(door.keeper)
-    is_open = keeper.is_full() or shown.particles.any(one => one.cell == cell)
+    is_open = keeper.duty_at(hour) == :asleep or shown.particles.any(one => one.cell == cell)
     edit pose = @poses[Int(door.keeper)]
     pose.written = mix(pose.written, F32(keeper.tape.size), ease)
     pose.openness = mix(pose.openness, if is_open { 1 } else { 0 }, ease)

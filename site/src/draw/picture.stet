@@ -43,8 +43,8 @@ fn draw_hall(edit pass: RenderPass, shown: Game, moving: Motion, moment: F32, pi
   swan.draw(edit pass, swan_at, fixtures.ice, moving.seconds, pixel_size)
   hearth.draw(edit pass, furnace_at, fixtures.furnace, moving.seconds, pixel_size)
   walls.draw(edit pass, plan, pixel_size)
-  doors.draw(edit pass, shown.hall, moving, pixel_size)
+  doors.draw(edit pass, shown.hall, shown.hour(), moving, pixel_size)
   gas.draw_streaks(edit pass, sparks.in_flight(plan, moving, furnace_at))
-  demons.draw(edit pass, shown.hall, moving, pixel_size)
+  demons.draw(edit pass, shown.hall, shown.hour(), moving, pixel_size)
   if shown.candle is some(at) { light.draw_candle(edit pass, at, moving.seconds) }
 }

@@ -40,7 +40,7 @@ task animate {
     seconds = min(now - last_frame, 250.0) / 1000.0
     last_frame = now
     moment = session.advance(moment, seconds)
-    moving.follow(session.current.hall, F32(seconds))
+    moving.follow(session.current.hall, session.current.hour(), F32(seconds))
     graphics.resize_to_display(canvas)
     picture.draw(canvas, session.current, moving, F32(moment), hand.preview())
   }
