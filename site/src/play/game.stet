@@ -8,6 +8,7 @@ import ../rules/hall { Hall }
 import ../rules/hours { Hour }
 import ../rules/lattice { Cell, Heading, hops_between }
 import ../rules/plan { Door, Plan, Tile }
+import ./banquet { Stars, Verdict }
 import ./drafting
 import ./geometry
 import ./layout { Layout }
@@ -24,17 +25,27 @@ const ticks_per_stroke = 6
 pub type DoorRefusal = no_wall | no_demon
 
 // `lasted` is the number of ticks for which there was any ice. `candle` is where the player holds
-// one, if anywhere.
+// one, if anywhere. There's a `verdict` from the banquet on, if the swan was there.
 pub type Game {
   pub readonly scene: Scene,
   pub readonly hall: Hall,
   pub readonly survey: Survey,
   pub readonly ticks: Int = 0,
   pub readonly lasted: Int = 0,
+  pub readonly verdict: Verdict? = none,
   pub candle: Vec2? = none,
   dice: Rng,
 }
   claim 0 <= @lasted <= @ticks and (@lasted == @ticks or @hall.fixtures.ice.is_gone())
+  claim @verdict is none or @lasted >= banquet.due
+  // Only the clock brings a verdict, and nothing changes one.
+  claim every method except [tick] { @verdict == old @verdict }
+  claim every method { old @verdict is none or @verdict == old @verdict }
+  // A star that's out of reach is never earned.
+  claim every method {
+    (@verdict else judge_now(@scene, @hall.fixtures)).stars
+      <= (old @verdict else judge_now(@scene, old @hall.fixtures)).stars
+  }
   // A demon's orders stand until the player changes them.
   claim every method except [instruct] { @hall.fixtures.has_orders_of(old @hall.fixtures) }
   // Only these three take squares off a tape, and each claims what that costs.
@@ -95,6 +106,7 @@ pub fn Game.new(scene: Scene, seed: Int) -> Game { Game.on_plan(scene, scene.pla
 pub fn Game.again(self, seed: Int) -> Game {
   claim result.scene == @scene and result.hall.plan == @hall.plan and result.ticks == 0
   claim result.hall.fixtures.has_orders_of(@hall.fixtures)
+  claim result.hall.fixtures.has_blank_accounts()
 
   Game.on_layout(@scene, @layout(), seed)
 }
@@ -103,6 +115,7 @@ pub fn Game.again(self, seed: Int) -> Game {
 pub fn Game.restore(scene: Scene, saved: Layout, seed: Int) -> Game {
   spec floor = result.hall.plan
   claim result.scene == scene and result.ticks == 0
+  claim result.hall.fixtures.has_blank_accounts()
 
   // What the player built comes back exactly, and nothing is taken from a plan that doesn't fit.
   claim if saved.fits(scene.plan()) {
@@ -130,6 +143,7 @@ pub fn Game.restore(scene: Scene, saved: Layout, seed: Int) -> Game {
 fn Game.on_layout(scene: Scene, built: Layout, seed: Int) -> Game {
   claim result.scene == scene and result.hall.plan == built.plan and result.ticks == 0
   claim built.has_orders_of(result.hall.fixtures)
+  claim result.hall.fixtures.has_blank_accounts()
 
   var next = Game.on_plan(scene, built.plan, seed)
   for name in Name.all { next.instruct(name, built.orders_for(name)) }
@@ -147,6 +161,15 @@ pub fn Game.layout(self) -> Layout { Layout(@hall.plan, @hall.fixtures) }
 pub fn Game.is_over(self) -> Bool { @hall.fixtures.ice.is_gone() }
 
 pub fn Game.hour(self) -> Hour { sky.hour_at(@ticks) }
+
+// The swan only shrinks and the work only grows, so no game can earn more than it would now.
+pub fn Game.stars_in_reach(self) -> Stars {
+  (@verdict else judge_now(@scene, @hall.fixtures)).stars
+}
+
+fn judge_now(scene: Scene, now: Fixtures) -> Verdict {
+  banquet.judge(scene, now.ice.percent_left(), now.furnace.spent)
+}
 
 // The time that counts for a best. While the swan stands, it moves on only as the clock's reading
 // does, so that it needn't be saved at every tick.
@@ -167,6 +190,14 @@ pub fn Game.tick(edit self) {
   claim @hall.has_counted_heat_since(old @hall)
   claim wipes_only_as_ordered(@hall.fixtures, old @hall.fixtures)
 
+  // The game is judged as it stands when the clock reaches the banquet.
+  claim if @ticks == banquet.due and not @is_over() {
+    @verdict
+      == banquet.judge(@scene, @hall.fixtures.ice.percent_left(), @hall.fixtures.furnace.spent)
+  } else {
+    @verdict == old @verdict
+  }
+
   // The furnace is wound as far as it has room, and pays for each square that's wiped.
   spec was = old @hall.fixtures.furnace
   claim @hall.fixtures.furnace.supplied()
@@ -181,6 +212,7 @@ pub fn Game.tick(edit self) {
   if @ticks % ticks_per_stroke == 0 { @wipe_a_full_tape() }
   @hall.step(@hour(), edit @dice)
   @survey.update(@hall)
+  if @ticks == banquet.due and not @is_over() { @verdict = judge_now(@scene, @hall.fixtures) }
 }
 
 // A tape loses nothing, unless it was full and the player had asked for it to be wiped.

@@ -454,3 +454,29 @@ test "a sleeping demon's door can be bolted, wiped by the furnace and moved, and
   expect played.keepers().has(:maxwell) and account(played, :maxwell) == (48, before.carried)
   expect played.again(2).hall.fixtures.demon(:maxwell).hours == :not_at_all
 }
+
+// ## The banquet
+
+test "a swan that goes in the banquet's own tick misses it, and one that goes a tick later doesn't" {
+  var played = Game { ..Game.new(:icehouse, 1), ticks: 3099, lasted: 3099 }
+
+  // A candle brings four quanta in a tick, and the cold gas takes a little of that away again.
+  (left, lasted, stars) = each((4, 3100, 0), (6, 3101, 1))
+  while played.hall.fixtures.ice.melted < 600 - left { played.hall.warm_ice() }
+  played.candle = geometry.center_of(played.scene.swan)
+  run(edit played, 3)
+  expect played.is_over() and played.lasted == lasted
+  expect (played.verdict is none) == (stars == 0) and played.stars_in_reach() == stars
+}
+
+test "wipes by hand count toward the work that's spent, and can put the third star out of reach" {
+  var played = Game.new(:divided, 1)
+  for name in Name.all { played.instruct(name, by_hand) }
+  while played.hall.fixtures.furnace.spent <= 7500 {
+    expect played.stars_in_reach() == 3
+    played.tick()
+    _ = played.wipe(Name.all[played.ticks % 8])
+  }
+
+  expect played.stars_in_reach() == 2 and played.verdict is none
+}

@@ -42,6 +42,10 @@ pub spec fn Fixtures.has_accounts_of(self, earlier: Fixtures) -> Bool {
   every name: Name { @demon(name).account() == earlier.demon(name).account() }
 }
 
+pub spec fn Fixtures.has_blank_accounts(self) -> Bool {
+  every name: Name { @demon(name).account() == (0, 0) }
+}
+
 // One demon has these orders, and the others have kept theirs.
 pub spec fn Fixtures.follows_orders(self, earlier: Fixtures, name: Name, orders: Orders) -> Bool {
   every other: Name {

@@ -26,7 +26,11 @@ pub fn Ice.degrees(self) -> Degrees { temperature.coldest + @warmth / heat_per_d
 pub fn Ice.is_gone(self) -> Bool { @melted == mass }
 
 // This rounds up, so that it's only 0 when the ice is gone.
-pub fn Ice.percent_left(self) -> Int { (100 * (mass - @melted)).ceil_div(mass) }
+pub fn Ice.percent_left(self) -> Int {
+  claim (result - 1) * mass < 100 * (mass - @melted) <= result * mass
+
+  (100 * (mass - @melted)).ceil_div(mass)
+}
 
 // Takes in one quantum of heat, or returns false if there's no ice left to take it.
 pub fn Ice.absorb(edit self) -> Bool {
