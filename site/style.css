@@ -40,8 +40,30 @@ canvas { position: absolute; width: 100%; height: 100%; border-radius: 0.5rem; c
 .name { padding: 0.1em 0.5em; border-radius: 1em; font-size: max(1.05cqw, 7px); color: var(--keeper); background: #07060cb0; }
 .cursor { width: 2cqw; aspect-ratio: 1; border: 2px solid white; border-radius: 50%; box-shadow: 0 0 0 2px var(--night); }
 .notice { position: absolute; top: 50%; left: 50%; translate: -50% -50%; padding: 1.25rem 1.75rem; border: 1px solid var(--line); border-radius: 0.75rem; text-align: center; background: #100e19ee; }
-.ending { top: 4%; translate: -50% 0; display: flex; flex-wrap: wrap; align-items: center; justify-content: center; gap: 0.5rem 1rem; width: max-content; max-width: 94%; padding: 0.6rem 1rem; }
-.ending p { margin: 0; font: 1.15rem var(--font-heading); }
+.notices { position: absolute; inset: 4% 3% auto; display: grid; justify-items: center; gap: 0.4rem; pointer-events: none; }
+.notices .notice { position: static; translate: none; display: flex; align-items: center; gap: 1rem; padding: 0.6rem 1rem; text-align: start; pointer-events: auto; }
+.notices p { margin: 0; font: 1.15rem var(--font-heading); }
+.notices small { display: block; font-size: 0.9rem; color: var(--foreground); }
+.notices button { flex: none; }
+
+@container (max-width: 32rem) {
+  .notices .notice { gap: 0.5rem; padding: 0.4rem 0.6rem; }
+  .notices p { font-size: 1rem; text-wrap: balance; }
+  .notices small { font-size: 0.8rem; }
+}
+
+/* The banquet */
+
+.banquet { display: flex; flex-wrap: wrap; align-items: center; justify-content: space-between; gap: 0.25rem 1.5rem; padding: 0.4rem 0.9rem; border: 1px solid var(--line); border-radius: 0.5rem; line-height: 1.35; background: var(--panel); font-variant-numeric: tabular-nums; }
+.banquet header { flex: 1 0 15rem; }
+.banquet h2 { margin: 0; font: 500 1.1rem var(--font-heading); }
+.banquet ol { flex: 8 1 auto; display: grid; grid-auto-flow: column; justify-content: space-between; gap: 0.1rem 1.25rem; margin: 0; padding: 0; list-style: none; }
+.banquet li, .banquet p { margin: 0; }
+.banquet small { margin-inline-start: 0.4rem; font-size: 0.85rem; color: var(--muted-foreground); }
+.spent, .stars { color: var(--work); }
+.lost :is(.stars, p) { color: var(--muted-foreground); }
+.lost p { text-decoration: line-through; }
+.lost small { color: var(--hot); }
 
 /* The readings */
 
@@ -88,6 +110,13 @@ aside p, dt { color: var(--muted-foreground); }
 .help p { margin: 0 0 0.75rem; color: var(--foreground); }
 .help .shortcuts { display: grid; grid-template-columns: 1fr 1fr; column-gap: 2rem; }
 
+/* In a short window the hall keeps its room, and the banquet is a scroll away. */
+@media (max-height: 36rem) {
+  .table { overflow-y: auto; }
+  .stage { flex: 0 0 calc(100dvh - 8.5rem); }
+  .banquet { order: 1; }
+}
+
 @media (orientation: portrait), (max-width: 50rem) {
   main { display: block; height: auto; }
   .table { padding: 0.5rem; }
@@ -97,4 +126,10 @@ aside p, dt { color: var(--muted-foreground); }
   .toolbar > .segmented button { flex: 1; padding-inline: 0.25rem; }
   .clock time { font-size: 0.9rem; }
   aside { border: 0; }
+  .banquet { order: 1; }
+  .banquet header { display: flex; flex-wrap: wrap; align-items: baseline; justify-content: space-between; column-gap: 1rem; }
+  .banquet ol { grid-auto-flow: row; justify-content: stretch; width: 100%; }
+  .banquet li { display: flex; align-items: baseline; }
+  .banquet .stars { flex: 0 0 2.9rem; }
+  .banquet small { order: 1; margin-inline-start: auto; white-space: nowrap; }
 }

@@ -3,6 +3,7 @@ import widgets/dialog
 import widgets/toasts
 import widgets/tooltips
 import ./page/gauges
+import ./page/goal
 import ./page/hand
 import ./page/help
 import ./page/kept
@@ -23,6 +24,7 @@ view Page() {
   <main class="dark" on.keydown={help.press(event)}>
     <div class="table">
       <div class="toolbar"><toolbar.Tools/><toolbar.Scenes/><toolbar.Clock/></div>
+      <goal.Terms/>
       <stage.Stage/>
       <p class="hint">{hand.tool.hint}</p>
     </div>

@@ -105,6 +105,7 @@ test "the page shows the same readings as a game that's played without it" {
     == twin.survey.readings().map(reading => wording.room_temperature(reading.degrees))
   expect tab.texts(css("time")) == ["Day 1, 14:00"]
 
+  expect tab.texts(css(".spent")) == ["{fixtures.furnace.spent.with_commas()} work spent"]
   expect tab.texts(css(".account")) == twin.keepers().map(name => {
     keeper = fixtures.demon(name)
     "{keeper.decisions} squares used · {keeper.carried} heat out"
@@ -342,6 +343,8 @@ test "a swan in the bare hall melts to a puddle, and the record outlasts a reloa
   expect not is_ice(puddle) and puddle.b > 90
   expect tab.is_visible("The swan lasted until {wording.time(twin.lasted)}.")
   expect tab.texts(css("dd"))[..2] == ["0%", "gone"]
+  expect tab.is_visible("It missed the banquet, and earns no star.")
+  expect tab.count(css(".banquet .lost")) == 3 and tab.count(css(".verdict")) == 0
 
   tab.click("Carve another")
   take_picture(tab)

@@ -20,6 +20,11 @@ pub var current = Game.restore(kept.last_scene(), kept.layout_of(kept.last_scene
 pub var is_paused = false
 pub var is_hurried = false
 
+// The game whose verdict was last dismissed.
+var dismissed_in: Int? = none
+
+pub live announced = if @dismissed_in == @game_number { none } else { @current.verdict }
+
 live saved = storage.slot("records", Records())
 
 pub live record = @saved.value.best(@current.scene)
@@ -73,6 +78,8 @@ task keep_record {
   (played, lasted) = (@current.scene, @current.earned())
   @saved.change(it => it.enter(played, lasted))
 }
+
+pub fn dismiss_verdict() { @dismissed_in = @game_number }
 
 pub fn toggle_pause() { @is_paused = not @is_paused }
 

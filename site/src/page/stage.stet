@@ -8,6 +8,7 @@ import ../draw/motion { Motion }
 import ../draw/picture
 import ../play/geometry
 import ./cursor
+import ./goal
 import ./hand
 import ./session
 import ./wording
@@ -89,7 +90,10 @@ pub view Stage() {
             <span class="name">{door.keeper.title}</span>
           </Label>
         }
-        if session.current.is_over() { <Ending/> }
+        <div class="notices">
+          if session.announced is some(verdict) { <goal.Announcement verdict={verdict}/> }
+          if session.current.is_over() { <Ending/> }
+        </div>
       }
     </div>
   </div>
@@ -98,7 +102,12 @@ pub view Stage() {
 // The gas goes on after the swan has gone, so this leaves most of the hall in sight.
 view Ending() {
   <div class="notice ending" role="status">
-    <p>"The swan lasted until {wording.time(session.current.lasted)}."</p>
+    <div>
+      <p>"The swan lasted until {wording.time(session.current.lasted)}."</p>
+      if session.current.verdict is none {
+        <small>"It missed the banquet, and earns no star."</small>
+      }
+    </div>
     <button class="primary" on.click={session.try_again()}>"Carve another"</button>
   </div>
 }

@@ -1,4 +1,6 @@
 // How the game's numbers are put into words.
+import ../play/banquet { Stars, Verdict }
+import ../play/scene { Scene }
 import ../play/sky
 
 pub fn degrees(amount: Int) -> Text {
@@ -24,9 +26,34 @@ pub fn time(ticks: Int) -> Text {
   "Day {sky.day_at(ticks)}, {sky.clock_at(ticks)}"
 }
 
+pub fn stars(count: Stars) -> Text { "★".repeat(count) + "☆".repeat(banquet.most_stars - count) }
+
+pub table award(count: Stars) -> Str {
+  0 => "No star at the banquet"
+  1 => "One star at the banquet"
+  2 => "Two stars at the banquet"
+  3 => "Three stars at the banquet"
+}
+
+pub fn figures(verdict: Verdict) -> Text {
+  "{verdict.swan_left}% of the swan was left, for {verdict.work_spent.with_commas()} work."
+}
+
+pub fn next_star(setting: Scene, earned: Stars) -> Text {
+  match earned {
+    0 => "One star needed a standing swan."
+    1 => "Two stars needed {banquet.swan_wanted(setting)}% of the swan."
+    2 => "Three stars needed at most {banquet.work_allowed.with_commas()} work."
+    3 => "No swan can earn more."
+  }
+}
+
 expect [-7, 0, 31].map(degrees) == ["−7°", "0°", "31°"]
 expect room_temperature(none) == "empty"
 expect account(1505, 0) == "1,505 squares used · 0 heat out"
 expect account(1, -1200) == "1 square used · −1,200 heat out"
 expect [-1200, 5].map(signed) == ["− 1,200", "+ 5"]
 expect time(1500) == "Day 2, 12:00"
+expect (stars(2), award(2)) == ("★★☆", "Two stars at the banquet")
+expect next_star(:divided, 1) == "Two stars needed 60% of the swan."
+expect next_star(:divided, 2) == "Three stars needed at most 7,500 work."
