@@ -15,6 +15,9 @@ import ./page/toolbar
 // Watching, choosing a scene and carving another swan save no layout.
 claim never uses kept.save_layout except [session.change_layout, session.start_over]
 
+// Nothing but a game's own verdict adds to the stars.
+claim never uses kept.enter_verdict except [session.keep_stars]
+
 // A scene starts over only if the player has agreed, or has nothing to lose.
 claim before session.start_over() {
   dialog.confirm returned true or session.has_building_to_lose returned false

@@ -8,6 +8,10 @@ fn standings(tab: BrowserTab) -> List<Text> { tab.texts(css(".banquet small")) }
 
 fn verdict(tab: BrowserTab) -> List<Text> { tab.texts(css(".verdict :is(p, small)")) }
 
+fn scenes(tab: BrowserTab) -> List<Text> { tab.texts(css(".scenes option")) }
+
+const starless: List<Text> = ["The icehouse", "Maxwell's box", "Rooms in rooms", "The bare hall"]
+
 test "the terms show from the start, and Maxwell's box has its own" {
   tab = open_tab("/")
   for (setting, wanted) in [
@@ -29,7 +33,7 @@ test "the untouched icehouse gets its verdict at the banquet, even when hurried,
   set_time_limit(32m)
   tab = open_hall()
   run_to(tab, "Day 3, 19:30")
-  expect verdict(tab).is_empty()
+  expect verdict(tab).is_empty() and scenes(tab) == starless
   expect standings(tab) == ["within reach", "out of reach", "out of reach"]
 
   run_to(tab, "Day 3, 20:00")
@@ -38,6 +42,10 @@ test "the untouched icehouse gets its verdict at the banquet, even when hurried,
     "39% of the swan was left, for 9,408 work. Two stars needed 70% of the swan.",
   ]
   expect verdict(tab) == one_star and standings(tab) == ["earned", "missed", "missed"]
+
+  // Another tab would write this if it hadn't yet heard of the star, and this one mends it.
+  tab.store(:local, "stars/icehouse", `{"stars":0}`)
+  expect tab.stored(:local, "stars/icehouse") == `{"stars":1}`
 
   tab.click("Wipe Maxwell's tape")
   run_to(tab, "Day 3, 21:00")
@@ -61,6 +69,12 @@ test "the untouched icehouse gets its verdict at the banquet, even when hurried,
 
   tab.click("Carve another")
   expect verdict(tab).is_empty() and standings(tab).all(standing => standing == "within reach")
+
+  tab.type("Maxwell's hours", "Never")
+  tab.click("Start over")
+  tab.click("Yes, start over")
+  tab.reload()
+  expect scenes(tab) == ["The icehouse ★☆☆", "Maxwell's box", "Rooms in rooms", "The bare hall"]
 }
 
 test "with every demon on Never, the accounts stay blank, and one star is left by the evening" {
@@ -73,4 +87,50 @@ test "with every demon on Never, the accounts stay blank, and one star is left b
   expect tab.texts(css(".account")) == List.filled(5, "0 squares used · 0 heat out")
   expect tab.texts(css(".spent")) == ["0 work spent"]
     and tab.count(css(".tape :is(.hot, .cold)")) == 0
+}
+
+test "a game that earns one star leaves the three that another tab has saved, even unheard" {
+  set_time_limit(32m)
+  tab = open_hall()
+  run_to(tab, "Day 3, 19:30")
+  tab.store(:local, "stars/icehouse", `{"stars":3}`, is_heard: false)
+  run_to(tab, "Day 3, 20:00")
+  expect verdict(tab)[0] == "★☆☆ One star at the banquet"
+  expect tab.stored(:local, "stars/icehouse") == `{"stars":3}`
+    and scenes(tab)[0] == "The icehouse ★★★"
+
+  tab.resize(390, 800)
+  expect not tab.overflows_horizontally(css("html"))
+  tab.tap("Dismiss")
+  expect verdict(tab).is_empty()
+}
+
+test "each scene shows its own stars, and an old best time earns none" {
+  tab = open_tab("/")
+  tab.store(:local, "records", `{"ticks":{"icehouse":4025}}`)
+  tab.reload()
+  expect scenes(tab) == starless
+
+  for (name, stars) in [("divided", 1), ("nested", 2), ("bare", 3)] {
+    tab.store(:local, "stars/{name}", "\{\"stars\":{stars}}")
+  }
+
+  expect scenes(tab)
+    == ["The icehouse", "Maxwell's box ★☆☆", "Rooms in rooms ★★☆", "The bare hall ★★★"]
+}
+
+test "saved stars that are unreadable or impossible count as none, and nothing else is lost" {
+  tab = open_tab("/")
+  tab.type("Maxwell's hours", "Never")
+  tab.store(:local, "records", `{"ticks":{"icehouse":4025}}`)
+  tab.store(:local, "stars/bare", `{"stars":2}`)
+  tab.store(
+    :local,
+    "stars/icehouse",
+    each(`{"stars":7}`, `{"stars":4}`, `{"stars":-1}`, `{"stars":1.5}`, `{"sta`, "7"),
+  )
+  tab.reload()
+  expect scenes(tab) == ["The icehouse", "Maxwell's box", "Rooms in rooms", "The bare hall ★★☆"]
+  expect tab.value("Maxwell's hours") == "not_at_all"
+  expect tab.texts(css(".record")) == ["Your best here: Day 4, 14:30"]
 }

@@ -41,7 +41,7 @@ pub action ask_to_start_over() {
   is_agreed = not has_building_to_lose()
     or await dialog.confirm(
       "Start this scene over?",
-      detail: "Its walls, doors and orders will go back to how they began. Your best times stay.",
+      detail: "Its walls, doors and orders will go back to how they began. Your stars and best times stay.",
       accept: "Yes, start over",
       is_destructive: true,
     )
@@ -77,6 +77,13 @@ task keep_record {
 
   (played, lasted) = (@current.scene, @current.earned())
   @saved.change(it => it.enter(played, lasted))
+}
+
+// This mends a lost save in the same way.
+task keep_stars {
+  run while @current.verdict is some(verdict) and verdict.stars > kept.stars_of(@current.scene)
+
+  kept.enter_verdict(@current.scene, verdict)
 }
 
 pub fn dismiss_verdict() { @dismissed_in = @game_number }

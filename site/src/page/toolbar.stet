@@ -2,6 +2,7 @@
 import icons { Icon }
 import ../play/scene { Scene }
 import ./hand { Tool }
+import ./kept
 import ./session
 import ./wording
 
@@ -26,7 +27,9 @@ pub view Tools() {
 pub view Scenes() {
   <div class="scenes">
     <select aria-label="Scene" value={session.current.scene} on.change={session.choose(value)}>
-      for scene in Scene.all { <option value={scene.name}>{scene.title}</option> }
+      for scene in Scene.all {
+        <option value={scene.name}>{wording.scene(scene, kept.stars_of(scene))}</option>
+      }
     </select>
     <button
       class="ghost icon"

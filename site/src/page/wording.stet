@@ -28,6 +28,10 @@ pub fn time(ticks: Int) -> Text {
 
 pub fn stars(count: Stars) -> Text { "★".repeat(count) + "☆".repeat(banquet.most_stars - count) }
 
+pub fn scene(setting: Scene, earned: Stars) -> Text {
+  if earned == 0 { setting.title } else { "{setting.title} {stars(earned)}" }
+}
+
 pub table award(count: Stars) -> Str {
   0 => "No star at the banquet"
   1 => "One star at the banquet"

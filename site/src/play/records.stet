@@ -1,5 +1,6 @@
-// The player's best times.
+// The player's best times, and most stars.
 import json { Json }
+import ./banquet { Stars, Verdict }
 import ./scene { Scene }
 
 // The most ticks that a swan has lasted in each scene, by the scene's name.
@@ -21,4 +22,18 @@ pub fn Records.enter(edit self, scene: Scene, lasted: Int) {
   claim every other: Scene { other == scene or @best(other) == (old self).best(other) }
 
   @ticks[scene.name] = max(@best(scene) else 0, lasted)
+}
+
+// The most stars that any game has earned in one scene.
+pub type Award { pub readonly stars: Stars = 0 }
+  claim every method { @stars >= old @stars }
+
+pub Award is Json
+
+pub fn Award.new() -> Award { Award {} }
+
+pub fn Award.enter(edit self, verdict: Verdict) {
+  claim @stars == if verdict.stars > old @stars { verdict.stars } else { old @stars }
+
+  @stars = max(@stars, verdict.stars)
 }

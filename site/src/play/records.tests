@@ -12,3 +12,11 @@ test "times that were saved earlier are still found under their scenes" {
   expect [Scene.icehouse, :divided, :nested, :bare].map(scene => records.best(scene))
     == [1, 2, 3, 4]
 }
+
+test "only a verdict with more stars replaces a scene's" {
+  var award = Award()
+  for (stars, most) in [(2, 2), (1, 2), (3, 3), (1, 3)] {
+    award.enter(Verdict { stars: Stars(stars), swan_left: 50, work_spent: 0 })
+    expect award.stars == most
+  }
+}
