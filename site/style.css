@@ -79,12 +79,14 @@ aside p, dt { color: var(--muted-foreground); }
 .record { margin: 0.25rem 0 0; font-size: 0.85rem; }
 .gauge { display: flex; justify-content: space-between; height: 0.6rem; overflow: hidden; border-radius: 0.3rem; background: var(--line); }
 .gauge div { background: currentColor; }
-.books { margin-top: auto; font-size: 0.75rem; }
+.books { padding-top: 0.5rem; margin-top: -1rem; border-top: 1px solid var(--line); font-size: 0.75rem; }
 .books p { margin: 0; }
 
 /* The demons */
 
-.roster ul { display: grid; gap: 0.5rem; margin: 0; padding: 0; list-style: none; }
+/* Only the list scrolls, unless the window is too short for that. Its bar goes in the margin. */
+.roster { flex: 1; display: flex; flex-direction: column; min-height: 10rem; }
+.roster ul { display: grid; gap: 0.5rem; margin: 0 -1.25rem; padding: 0 0.5rem 0.25rem 1.25rem; overflow-y: auto; scrollbar-gutter: stable; scrollbar-width: thin; list-style: none; }
 .roster li { display: grid; grid-template-columns: 4.8rem minmax(0, 1fr) auto auto; align-items: center; gap: 0.2rem 0.3rem; margin: 0; padding-top: 0.4rem; border-top: 1px solid var(--line); }
 .roster b { font-weight: 500; color: var(--keeper); }
 .roster select, .roster button { height: 1.7rem; min-height: 0; padding-block: 0; font-size: 0.85rem; }
@@ -126,6 +128,7 @@ aside p, dt { color: var(--muted-foreground); }
   .toolbar > .segmented button { flex: 1; padding-inline: 0.25rem; }
   .clock time { font-size: 0.9rem; }
   aside { border: 0; }
+  .roster ul { margin: 0; padding-inline: 0; overflow: visible; }
   .banquet { order: 1; }
   .banquet header { display: flex; flex-wrap: wrap; align-items: baseline; justify-content: space-between; column-gap: 1rem; }
   .banquet ol { grid-auto-flow: row; justify-content: stretch; width: 100%; }

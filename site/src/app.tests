@@ -1,5 +1,5 @@
 import shading { Vec2, vec2 }
-import test_tabs { BrowserTab, becomes_true, css, open_tab, wait }
+import test_tabs { BrowserTab, becomes_true, css, open_blank_tab, open_tab, wait }
 import ./draw/gas
 import ./looking {
   color_at, drag, floor_color, is_blue, is_brass, is_gold, is_green, is_ice, is_ivory, is_red,
@@ -404,6 +404,41 @@ test "the page fits a phone" {
   tab.resize(390, 800)
   expect not tab.overflows_horizontally(css("html"))
   expect tab.bounding_box(css("canvas")).width > 360.0
+}
+
+test "nothing scrolls sideways on a phone, with eight demons on daily hours and three stars" {
+  tab = open_blank_tab()
+  tab.add_touch_screen()
+  tab.resize(390, 800)
+  tab.store(:local, "stars/nested", `{"stars":3}`)
+  tab.visit("/")
+  tab.type("Scene", "Maxwell's box")
+  for name in tab.texts(css(".roster b")) { tab.type("{name}'s hours", "Daily") }
+  for part in ["html", "aside", ".table", ".banquet", ".roster ul", ".timetable"] {
+    expect not tab.overflows_horizontally(css(part))
+  }
+
+  // Each list is large enough for a finger, and takes its tap.
+  expect tab.bounding_boxes(css(".timetable select")).all(box => min(box.width, box.height) >= 24.0)
+  tab.tap("Kelvin works until")
+  expect tab.is_focused("Kelvin works until")
+}
+
+test "the energy, the banquet and the furnace stay in sight, however eight demons are scrolled" {
+  tab = open_tab("/")
+  tab.resize(1280, 800)
+  tab.type("Scene", "Maxwell's box")
+  tab.type("Kelvin's hours", "Daily")
+  fixed = css(".banquet, [aria-label='The furnace'], .books")
+  for (distance, name) in [(-2000.0, "Maxwell"), (2000.0, "Kelvin")] {
+    tab.scroll_by(css(".roster ul"), 0, distance)
+    list = tab.bounding_box(css(".roster ul"))
+    expect becomes_true(2s, () => tab.bounding_box("{name}'s rule").overlaps(list))
+    expect tab.bounding_boxes(fixed)
+      .all(box => box.y >= 0.0 and box.y + box.height <= 800.0 and not box.overlaps(list))
+  }
+
+  expect tab.count(fixed) == 3 and not tab.overflows_horizontally(css(".roster ul, .timetable"))
 }
 
 test "a candle burns while it's held, and the swan under it slumps" {
