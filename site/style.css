@@ -37,7 +37,19 @@ canvas { position: absolute; width: 100%; height: 100%; border-radius: 0.5rem; c
 .hint { margin: 0; text-align: center; color: var(--muted-foreground); }
 .label { position: absolute; translate: -50% -50%; white-space: nowrap; pointer-events: none; user-select: none; }
 .reading { padding: 0.15em 0.55em; border-radius: 1em; font-size: max(1.7cqw, 10px); font-weight: 600; font-variant-numeric: tabular-nums; background: #07060cb0; }
-.name { padding: 0.1em 0.5em; border-radius: 1em; font-size: max(1.05cqw, 7px); color: var(--keeper); background: #07060cb0; }
+
+/* A name stands off from its place, and points back at its door. nameplates.stet allows for its size. */
+.name { position: relative; display: block; padding: 0 0.4em; border: 1px solid; border-radius: 0.35em; font-size: max(1.6cqw, min(11px, 2.95cqw)); font-weight: 600; line-height: 1.25; color: var(--keeper); background: #07060ce8; }
+.name::after { content: ""; position: absolute; border: 0.3em solid transparent; }
+.name.above { translate: 0 -50%; }
+.name.below { translate: 0 50%; }
+.name.left { translate: -50% 0; }
+.name.right { translate: 50% 0; }
+.name.above::after { top: 100%; left: calc(50% - 0.3em); border-top: 0.55em solid; }
+.name.below::after { bottom: 100%; left: calc(50% - 0.3em); border-bottom: 0.55em solid; }
+.name.left::after { left: 100%; top: calc(50% - 0.3em); border-left: 0.55em solid; }
+.name.right::after { right: 100%; top: calc(50% - 0.3em); border-right: 0.55em solid; }
+
 .cursor { width: 2cqw; aspect-ratio: 1; border: 2px solid white; border-radius: 50%; box-shadow: 0 0 0 2px var(--night); }
 .notice { position: absolute; top: 50%; left: 50%; translate: -50% -50%; padding: 1.25rem 1.75rem; border: 1px solid var(--line); border-radius: 0.75rem; text-align: center; background: #100e19ee; }
 .notices { position: absolute; inset: 4% 3% auto; display: grid; justify-items: center; gap: 0.4rem; pointer-events: none; }
@@ -95,7 +107,7 @@ aside p, dt { color: var(--muted-foreground); }
 .account { grid-column: span 2; margin: 0; font-size: 0.8rem; line-height: 1.2; }
 .duty { display: flex; align-items: center; gap: 0.25rem; font-size: 0.85rem; color: var(--muted-foreground); }
 .timetable { grid-column: span 3; display: flex; align-items: center; gap: 0.2rem; }
-.timetable select { width: auto; min-width: 0; padding-inline: 0.4rem 1.3rem; background-position: right 0.675rem center, right 0.3rem center; }
+.timetable select { width: auto; min-width: 0; padding-inline: 0.4rem 1.3rem; background-position: right 0.62rem center, right 0.3rem center; }
 .asleep b, .bolted b { color: var(--muted-foreground); }
 .bolted .duty { font-weight: 600; color: var(--foreground); }
 .full .wipe { color: var(--night); background: var(--work); }

@@ -9,6 +9,7 @@ import ./looking {
 import ./page/wording
 import ./play/game { Game }
 import ./play/geometry
+import ./play/scene { Scene }
 import ./rules/lattice
 
 with test_tabs
@@ -499,6 +500,30 @@ test "labels lie over what they name, and a ring shows where a door would go" {
   point_at(tab, spot(40, 5) + vec2(0, -1))
   take_picture(tab)
   expect tape_colors(tab, spot(40, 5)).count(is_ivory) > 20
+}
+
+test "each name is large enough to read, touches its own door's tape, and covers no other label" {
+  set_time_limit(8m)
+  tab = open_hall()
+  tab.click("Pause")
+  for (width, least_height) in [(1280, 18.0), (390, 15.0)] {
+    tab.resize(width, 800)
+    for setting in [Scene.icehouse, Scene.divided, Scene.nested] {
+      tab.type("Scene", setting.title)
+      (canvas, labels) =
+        (tab.bounding_box(css("canvas")), tab.bounding_boxes(css(".name, .reading")))
+      for (cell, door) in setting.plan().doors() {
+        box = tab.bounding_box(css(".name", text: door.keeper.title))
+        (x, y) = pixels_to(tab, geometry.center_of(cell))
+        across = canvas.x + x - (canvas.x + x).clamp(box.x, box.x + box.width)
+        down = canvas.y + y - (canvas.y + y).clamp(box.y, box.y + box.height)
+        expect 2.4 < (across * across + down * down).sqrt() * 54.0 / canvas.width < 3.0
+        expect box.height >= least_height and labels.count(other => other.overlaps(box)) == 1
+      }
+
+      expect not tab.overflows_horizontally(css("html"))
+    }
+  }
 }
 
 test "holding P pauses the clock, and leaves it paused" {

@@ -65,15 +65,8 @@ pub fn draw(edit pass: RenderPass, shown: Hall, hour: Hour, moving: Motion, pixe
   strokes.draw(edit pass, lines, pixel_size)
 }
 
-// A keeper's name goes just outside its door, and inside the picture. It's wider than it's high.
-pub fn place_for_name(floor: Plan, cell: Cell, door: Door) -> Vec2 {
-  (view, margin) = (geometry.view, vec2(2.2, 0.7))
-  beside = center_of(cell) + outward_from(floor, cell, door) * vec2(4.8, 3.3)
-  beside.max(view.top_left + margin).min(view.top_left + view.size - margin)
-}
-
 // The mean of the ways out, which is square to the wall.
-fn outward_from(floor: Plan, cell: Cell, door: Door) -> Vec2 {
+pub fn outward_from(floor: Plan, cell: Cell, door: Door) -> Vec2 {
   var sum = step_of(door.outside) * 0.01
   for heading in Heading.all {
     if door.way_of(heading) == :outward and floor.is_passage(cell, heading) {

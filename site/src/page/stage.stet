@@ -3,13 +3,13 @@ import browser
 import gpu
 import graphics
 import shading { Vec2, vec2 }
-import ../draw/doors
 import ../draw/motion { Motion }
 import ../draw/picture
 import ../play/geometry
 import ./cursor
 import ./goal
 import ./hand
+import ./nameplates
 import ./session
 import ./wording
 
@@ -60,6 +60,13 @@ fn press(event: PointerEvent) {
 }
 
 pub view Stage() {
+  live readings = session.current.survey.readings()
+  live plates = nameplates.of_plan(
+    session.current.hall.plan,
+    session.current.scene.swan,
+    @readings.map(reading => reading.at),
+  )
+
   <div class="stage">
     <div class="hall">
       <canvas
@@ -80,14 +87,14 @@ pub view Stage() {
       if @has_gpu == false {
         <p class="notice">"This page needs WebGPU."</p>
       } else {
-        for reading in session.current.survey.readings() {
+        for reading in @readings {
           <Label at={geometry.center_of(reading.at)}>
             <span class="reading">{wording.room_temperature(reading.degrees)}</span>
           </Label>
         }
-        for (cell, door) in session.current.hall.plan.doors() key cell {
-          <Label at={doors.place_for_name(session.current.hall.plan, cell, door)}>
-            <span class="name">{door.keeper.title}</span>
+        for plate in @plates {
+          <Label at={plate.anchor()}>
+            <span class="name {plate.side.name}">{plate.name.title}</span>
           </Label>
         }
         <div class="notices">
