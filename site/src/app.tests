@@ -80,6 +80,13 @@ test "the sun lights a patch of floor in the morning, and the windows brighten" 
   tab.click("Pause")
   take_picture(tab)
   expect color_at(tab, spot(26, 0)).r > 160
+
+  // Glass is the sky's blue, and nothing like a wall.
+  for window in [spot(26, 0), spot(0, 20), spot(52, 20), spot(10, 42)] {
+    glass = color_at(tab, window)
+    expect glass.b > glass.g > glass.r and not is_brass(glass)
+  }
+
   expect floor_color(tab, 30, 16).g > floor_color(tab, 48, 22).g + 40
 }
 

@@ -12,12 +12,11 @@ const slate = rgb(0.022, 0.02, 0.03)
 
 data Tile { center: Vec2, color: Rgb }
 
-pub fn draw(edit pass: RenderPass, plan: Plan, measured: Survey, pane: Rgb, pixel_size: F32) {
+pub fn draw(edit pass: RenderPass, plan: Plan, measured: Survey, pixel_size: F32) {
   tiles = List.filled_by(cell_count, cell => {
     color = match plan.at(cell) {
       :floor | :wall | :door(_) => glow_of(measured.air[cell])
-      :window => pane
-      :frame | :plinth | :furnace => slate
+      :frame | :window | :plinth | :furnace => slate
     }
 
     // No two tiles are glazed quite alike.

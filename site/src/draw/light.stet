@@ -8,9 +8,9 @@ import ./shapes
 
 // The color of the day outside, as the windows show it.
 pub fn of_sky(outside: Sky) -> Rgb {
-  rgb(0.03, 0.05, 0.16)
-    .mix(rgb(0.4, 0.13, 0.08), smoothstep(0, 0.2, outside.daylight))
-    .mix(rgb(0.52, 0.34, 0.13), smoothstep(0.15, 0.8, outside.daylight))
+  rgb(0.015, 0.05, 0.16)
+    .mix(rgb(0.14, 0.2, 0.46), smoothstep(0, 0.2, outside.daylight))
+    .mix(rgb(0.38, 0.66, 1), smoothstep(0.15, 0.8, outside.daylight))
 }
 
 // The patch of sun brightens the colors under it, since adding much light would turn them gray.

@@ -17,6 +17,7 @@ import ./sketch { Sketch }
 import ./sparks
 import ./swan
 import ./walls
+import ./windows
 
 // `moment` is how much of the latest tick has been shown, from 0.0 to 1.0.
 pub fn draw(canvas: HTMLCanvasElement, shown: Game, moving: Motion, moment: F32, preview: Sketch?) {
@@ -36,8 +37,9 @@ fn draw_hall(edit pass: RenderPass, shown: Game, moving: Motion, moment: F32, pi
   (swan_at, furnace_at) =
     (geometry.center_of(shown.scene.swan), geometry.center_of(shown.scene.furnace))
   outside = Sky.at(shown.ticks, moment)
-  floor.draw(edit pass, plan, shown.survey, light.of_sky(outside), pixel_size)
+  floor.draw(edit pass, plan, shown.survey, pixel_size)
   light.draw_sun(edit pass, outside)
+  windows.draw(edit pass, plan, light.of_sky(outside), pixel_size)
   doors.draw_mats(edit pass, plan, pixel_size)
   gas.draw(edit pass, shown.hall.particles, moment)
   swan.draw(edit pass, swan_at, fixtures.ice, moving.seconds, pixel_size)
