@@ -486,6 +486,16 @@ test "keys choose a tool, pause the clock and open the help" {
 
   tab.press("?")
   expect tab.has_text(css("dialog"), "uses one of its 48 squares")
+  for words in [
+    "Day 3, 20:00",
+    "70% of it is left, or 60%",
+    "7,500 work",
+    "is bolted",
+    "heat out",
+  ] {
+    expect tab.has_text(css("dialog"), words)
+  }
+
   tab.click("Back to the hall")
   expect tab.count(css("dialog")) == 0
 }

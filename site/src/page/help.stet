@@ -2,9 +2,11 @@
 import icons { Icon }
 import widgets/dialog
 import widgets/shortcuts { Command }
+import ../play/banquet
 import ../rules/demon { tape_length }
 import ./hand { Tool }
 import ./session
+import ./wording
 
 type Action = choose(Tool) | pause | hurry | explain
 
@@ -80,5 +82,22 @@ view Explanation() {
     <b class="work">"The furnace"</b>" is wound slowly from outside. It spends one unit of work to "
     "wipe a square, and that work becomes heat. Slow particles have to carry the heat away, to the "
     "windows, or it leaves no room for more work."
+  </p>
+  <p>
+    <b class="work">"The banquet"</b>" is on {wording.time(banquet.due)}, and the game is judged "
+    "just then. A standing swan earns one star, and two if {banquet.swan_wanted(:icehouse)}% of it "
+    "is left, or {banquet.swan_wanted(:divided)}% in Maxwell's box. It earns three if, besides, at "
+    "most {banquet.work_allowed.with_commas()} work has gone on wipes, by hand or by the furnace. "
+    "The list of scenes shows the most that you've earned in each."
+  </p>
+  <p>
+    <b class="keeper">"Hours"</b>" save work. A demon can work always, never, or daily from one "
+    "hour until another, even past midnight. At other times its door is bolted, which costs "
+    "nothing. Particles bounce off it as off a wall, and it uses no squares."
+  </p>
+  <p>
+    <b class="keeper">"An account"</b>" under each tape shows what that door has cost and done in "
+    "this game: the squares used, and the heat out. That's the fast particles that left by it, "
+    "less those that came in, so a door that hangs open can fall below zero."
   </p>
 }
