@@ -43,8 +43,7 @@ pub type Game {
   claim every method { old @verdict is none or @verdict == old @verdict }
   // A star that's out of reach is never earned.
   claim every method {
-    (@verdict else judge_now(@scene, @hall.fixtures)).stars
-      <= (old @verdict else judge_now(@scene, old @hall.fixtures)).stars
+    reach(@scene, @hall.fixtures, @verdict) <= reach(@scene, old @hall.fixtures, old @verdict)
   }
   // A demon's orders stand until the player changes them.
   claim every method except [instruct] { @hall.fixtures.has_orders_of(old @hall.fixtures) }
@@ -164,7 +163,14 @@ pub fn Game.hour(self) -> Hour { sky.hour_at(@ticks) }
 
 // The swan only shrinks and the work only grows, so no game can earn more than it would now.
 pub fn Game.stars_in_reach(self) -> Stars {
+  claim result == reach(@scene, @hall.fixtures, @verdict)
+
   (@verdict else judge_now(@scene, @hall.fixtures)).stars
+}
+
+spec fn reach(scene: Scene, now: Fixtures, verdict: Verdict?) -> Int {
+  if verdict is some(given) { return given.stars }
+  banquet.judge(scene, now.ice.percent_left(), now.furnace.spent).stars
 }
 
 fn judge_now(scene: Scene, now: Fixtures) -> Verdict {
