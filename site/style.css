@@ -119,7 +119,7 @@ aside p, dt { color: var(--muted-foreground); }
 
 /* The help */
 
-.help { width: min(38rem, 94vw); max-width: none; background: var(--panel); }
+.help { width: min(48rem, 94vw); max-width: none; background: var(--panel); }
 .help h2 { font: 1.5rem var(--font-heading); outline: none; }
 .help p { margin: 0 0 0.75rem; color: var(--foreground); }
 .help .shortcuts { display: grid; grid-template-columns: 1fr 1fr; column-gap: 2rem; }
