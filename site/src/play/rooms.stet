@@ -29,7 +29,7 @@ pub fn of_plan(floor: Plan) -> List<Room> {
 }
 
 // For each cell, the fewest hops over the floor from any of `starts`, or none if there's no way.
-fn hops_from(floor: Plan, starts: [Cell]) -> List<Int?> {
+pub fn hops_from(floor: Plan, starts: [Cell]) -> List<Int?> {
   var hops = List<Int?>.filled(cell_count, none), queue = Deque<(Cell, Int)>()
   for cell in starts {
     hops[cell] = 0
