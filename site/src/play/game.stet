@@ -12,6 +12,7 @@ import ./banquet { Stars, Verdict }
 import ./drafting
 import ./geometry
 import ./layout { Layout }
+import ./rebuilding
 import ./scene { Scene }
 import ./sky { Sky }
 import ./survey { Survey }
@@ -46,7 +47,9 @@ pub type Game {
     reach(@scene, @hall.fixtures, @verdict) <= reach(@scene, old @hall.fixtures, old @verdict)
   }
   // A demon's orders stand until the player changes them.
-  claim every method except [instruct] { @hall.fixtures.has_orders_of(old @hall.fixtures) }
+  claim every method except [instruct, return_to] {
+    @hall.fixtures.has_orders_of(old @hall.fixtures)
+  }
   // Only these three take squares off a tape, and each claims what that costs.
   claim every method except [wipe, wipe_a_full_tape, tick] {
     @hall.fixtures.remembers(old @hall.fixtures)
@@ -72,8 +75,8 @@ pub type Game {
   }
   // Nothing is built over the frame, the windows, the plinth or the furnace.
   claim every method { @hall.plan.has_permanent_tiles_of(old @hall.plan) }
-  // Only the eraser takes a wall away, or takes a door from its demon.
-  claim every method except [tear_down] {
+  // Only the eraser and an undo take a wall away, or take a door from its demon.
+  claim every method except [tear_down, return_to] {
     every cell: Cell { still_stands(@hall.plan.at(cell), (old @hall.plan).at(cell)) }
   }
   claim every method {
@@ -315,6 +318,26 @@ pub fn Game.add_door(edit self, at: Vec2) {
   outside = @way_out(cell) else fail DoorRefusal.no_wall
   _ = @hall.build(cell, :door(Door { keeper, outside }))
   @follow_new_walls()
+}
+
+// Goes back to a layout that this game's hall has had. Returns false if gas is sealed in where one
+// of its walls has to go.
+pub fn Game.return_to(edit self, earlier: Layout) -> Bool {
+  require earlier.fits(@hall.plan)
+  claim if result {
+    earlier.has_orders_of(@hall.fixtures)
+      and (@hall.plan == earlier.plan or not earlier.plan.has_one_sided_doors())
+  } else {
+    identical(self, old self)
+  }
+
+  // It's never refused unless some gas is in the way.
+  claim result or any one in old @hall.particles { not earlier.plan.at(one.cell).holds_gas() }
+
+  @hall = rebuilding.to_plan(@hall, earlier.plan) else return false
+  for name in Name.all { @instruct(name, earlier.orders_for(name)) }
+  @follow_new_walls()
+  true
 }
 
 // A door that now points along its wall would take both sides for its outside, so it's turned.

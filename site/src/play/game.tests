@@ -480,3 +480,42 @@ test "wipes by hand count toward the work that's spent, and can put the third st
 
   expect played.stars_in_reach() == 2 and played.verdict is none
 }
+
+// ## Going back
+
+test "a swan's room that was erased comes back with its doors, and leaves the rest of the game" {
+  var played = Game.new(:icehouse, 1)
+  run(edit played, 40)
+  earlier = played.layout()
+  played.tear_down(lattice.ring(played.scene.swan, 10))
+  run(edit played, 40)
+  before = copy played
+  expect before.survey.readings().size == 2 and before.keepers() == [Name.brillouin]
+
+  expect played.return_to(earlier)
+  expect played.layout() == earlier and played.survey.readings().size == 3
+  expect played.hall.fixtures == before.hall.fixtures and played.ticks == 80
+}
+
+test "a game whose erasing is taken back at once plays on as if there had been none" {
+  var played = Game.new(:divided, 1)
+  run(edit played, 40)
+  var twin = copy played
+  expect played.hall.particles.any(one => played.hall.plan.at(one.cell) is :door(_))
+  played.tear_down(lattice.cells_where(_ => true))
+  played.instruct(:kelvin, by_hand)
+  expect played.return_to(twin.layout())
+
+  run(edit played, 40)
+  run(edit twin, 40)
+  expect played.hall == twin.hall and played.survey == twin.survey
+}
+
+test "a hall that was walled up as far as it can be comes back, with all of its gas" {
+  var played = Game.new(:bare, 1)
+  played.build_walls(lattice.cells_where(_ => true))
+  earlier = played.layout()
+  played.tear_down(lattice.cells_where(_ => true))
+  played = played.again(2)
+  expect played.return_to(earlier) and played.layout() == earlier
+}
