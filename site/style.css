@@ -24,6 +24,7 @@ main { display: grid; grid-template-columns: minmax(0, 1fr) 22rem; height: 100dv
 
 .table { display: flex; flex-direction: column; gap: 0.5rem; min-height: 0; padding: 0.75rem; }
 .toolbar, .clock { display: flex; flex-wrap: wrap; align-items: center; gap: 0.5rem 0.75rem; }
+.toolbar > button, .toolbar > .segmented button { padding-inline: 0.45rem; }
 .scenes { display: flex; gap: 0.25rem; }
 .clock { margin-inline-start: auto; }
 .clock time { font: 1.15rem var(--font-heading); font-variant-numeric: lining-nums tabular-nums; }

@@ -26,7 +26,7 @@ claim before session.start_over() {
 view Page() {
   <main class="dark" on.keydown={help.press(event)}>
     <div class="table">
-      <div class="toolbar"><toolbar.Tools/><toolbar.Scenes/><toolbar.Clock/></div>
+      <div class="toolbar"><toolbar.Tools/><toolbar.Undo/><toolbar.Scenes/><toolbar.Clock/></div>
       <goal.Terms/>
       <stage.Stage/>
       <p class="hint">{hand.tool.hint}</p>

@@ -2,10 +2,10 @@
 import json
 import test_tabs { BrowserTab, css, open_tab, role, wait }
 import ./looking {
-  clock, color_at, drag, is_brass, let_pass, open_hall, place_of, point_at, press, run_to, spot,
-  take_picture,
+  cell_at, clock, color_at, drag, is_brass, let_pass, open_hall, place_of, point_at, press,
+  room_count, run_to, saved_layout, spot, take_picture,
 }
-import ./play/layout { Layout }
+import ./play/layout
 import ./play/scene { Scene }
 import ./rules/demon { Orders, Rule }
 import ./rules/lattice { Cell }
@@ -66,14 +66,6 @@ test "two tabs that play at once each keep their scene's best, and mend a save t
 // ## Layouts
 
 const maxwell_wipes = "Wipe Maxwell's tape whenever it's full"
-
-fn cell_at(column: Int, row: Int) -> Cell { row * lattice.columns + column }
-
-fn room_count(tab: BrowserTab) -> Int { tab.count(css(".reading")) }
-
-fn saved_layout(tab: BrowserTab, setting: Scene) -> Layout? {
-  json.try_decode<Layout>(try tab.stored(:local, "layout/{setting.name}"))
-}
 
 fn build_in_icehouse(tab: BrowserTab) {
   tab.click("Pause")

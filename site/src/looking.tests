@@ -1,9 +1,12 @@
 // Helpers for the page's tests, which point at the hall and look at its picture.
+import json
 import shading { Vec2, vec2 }
 import test_tabs { BrowserTab, TestColor, css, open_blank_tab, wait }
 import ./draw/doors
 import ./play/geometry
-import ./rules/lattice
+import ./play/layout { Layout }
+import ./play/scene { Scene }
+import ./rules/lattice { Cell }
 
 // The GPU is drawn in software, so it draws only when a test asks for a picture.
 pub fn open_hall() -> BrowserTab {
@@ -53,7 +56,15 @@ pub fn set_shift(tab: BrowserTab, name: Str, from: Str, until: Str) {
   tab.type("{name} works until", until)
 }
 
-pub fn spot(column: Int, row: Int) -> Vec2 { geometry.center_of(row * lattice.columns + column) }
+pub fn room_count(tab: BrowserTab) -> Int { tab.count(css(".reading")) }
+
+pub fn saved_layout(tab: BrowserTab, setting: Scene) -> Layout? {
+  json.try_decode<Layout>(try tab.stored(:local, "layout/{setting.name}"))
+}
+
+pub fn cell_at(column: Int, row: Int) -> Cell { row * lattice.columns + column }
+
+pub fn spot(column: Int, row: Int) -> Vec2 { geometry.center_of(cell_at(column, row)) }
 
 // A place on the floor, in pixels from the canvas's corner.
 pub fn pixels_to(tab: BrowserTab, at: Vec2) -> (F64, F64) {

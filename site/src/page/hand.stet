@@ -38,6 +38,8 @@ pub fn press(holder: Holder, at: Vec2) {
   if door_under(at) is some((_, keeper)) { return session.wipe(keeper) }
   if is_held_by_other(holder) { return }
 
+  // The browser may never have told of the last release.
+  let_go()
   (@place, @stroke) = (at, Stroke { holder, from: at })
   apply(at, at)
 }
@@ -65,10 +67,15 @@ pub fn withdraw(holder: Holder) {
   let_go()
 }
 
+pub fn undo() {
+  if @stroke is none { session.undo() }
+}
+
 fn is_held_by_other(holder: Holder) -> Bool { @stroke is some(held) and held.holder != holder }
 
 fn let_go() {
   @stroke = none
+  session.end_stroke()
   session.hold_candle(none)
 }
 

@@ -5,7 +5,8 @@ import storage
 import widgets/dialog
 import widgets/toasts
 import ../play/game { Game, ticks_per_second }
-import ../play/layout
+import ../play/history { History }
+import ../play/layout { Layout }
 import ../play/records { Records }
 import ../play/scene { Scene }
 import ../rules/demon { Name, Orders }
@@ -19,6 +20,11 @@ pub var game_number = 1
 pub var current = Game.restore(kept.last_scene(), kept.layout_of(kept.last_scene()), 1)
 pub var is_paused = false
 pub var is_hurried = false
+
+// This tab's changes since it came to this scene, or started it over.
+var changes = History()
+
+pub live can_undo = @changes.can_undo()
 
 // The game whose verdict was last dismissed.
 var dismissed_in: Int? = none
@@ -63,6 +69,7 @@ fn start_over() {
 fn begin(scene: Scene) {
   @game_number += 1
   @current = Game.restore(scene, kept.layout_of(scene), @game_number)
+  @changes = History()
 }
 
 pub fn try_again() {
@@ -117,29 +124,47 @@ pub fn wipe(name: Name) {
   }
 }
 
-// A stroke that changes nothing saves nothing, or it would undo what another tab has built.
-fn change_layout<E>(change: fn(edit Game) fails E) fails E {
+// A stroke that changes nothing saves nothing, or it would undo what another tab has built. If the
+// layout does change, this returns it as it was.
+fn change_layout<E>(change: fn(edit Game) fails E) -> Layout? fails E {
   before = @current.layout()
   change(edit @current)
   after = @current.layout()
-  if after != before { kept.save_layout(@current.scene, after) }
+  if after == before { return none }
+  kept.save_layout(@current.scene, after)
+  before
 }
 
-pub fn instruct(name: Name, orders: Orders) { change_layout(it => it.instruct(name, orders)) }
+fn make_change<E>(change: fn(edit Game) fails E) fails E {
+  if change_layout(change) is some(before) { @changes.add(before, @current.layout()) }
+}
 
-pub fn turn_door(name: Name) { change_layout(it => it.turn_door(name)) }
+pub fn instruct(name: Name, orders: Orders) { make_change(it => it.instruct(name, orders)) }
 
-pub fn build_walls(cells: [Cell]) { change_layout(it => it.build_walls(cells)) }
+pub fn turn_door(name: Name) { make_change(it => it.turn_door(name)) }
 
-pub fn tear_down(cells: [Cell]) { change_layout(it => it.tear_down(cells)) }
+pub fn build_walls(cells: [Cell]) { make_change(it => it.build_walls(cells)) }
+
+// All that's torn down until `end_stroke` is one change.
+pub fn tear_down(cells: [Cell]) {
+  if change_layout(it => it.tear_down(cells)) is some(before) { @changes.add_to_stroke(before) }
+}
+
+pub fn end_stroke() { @changes.end_stroke() }
 
 pub fn add_door(at: Vec2) {
-  change_layout(it => it.add_door(at)) catch refusal {
+  make_change(it => it.add_door(at)) catch refusal {
     toasts.show(match refusal {
       :no_wall => "A door needs a wall with floor on both sides, away from other doors."
       :no_demon => "All eight demons have doors. Erase one to free its demon."
     })
   }
+}
+
+pub fn undo() {
+  _ = change_layout(it => if not @changes.take_back(edit it) {
+    toasts.show("That can't be undone, since gas is sealed in where a wall would come back.")
+  })
 }
 
 pub fn hold_candle(at: Vec2?) { @current.candle = at }

@@ -24,6 +24,17 @@ pub view Tools() {
   </div>
 }
 
+// It shows its word, so that it isn't taken for the arrow that starts over.
+pub view Undo() {
+  <button
+    data-tip="Take back the last change"
+    disabled={not session.can_undo}
+    on.click={hand.undo()}
+  >
+    <Icon name={icons.undo_2}/>"Undo"
+  </button>
+}
+
 pub view Scenes() {
   <div class="scenes">
     <select aria-label="Scene" value={session.current.scene} on.change={session.choose(value)}>

@@ -6,7 +6,7 @@ import ./rooms
 
 // It's none if some gas is sealed in where a wall has to go.
 pub fn to_plan(standing: Hall, wanted: Plan) -> Hall? {
-  var next = standing
+  var next = copy standing
   changed = lattice.cells_where(cell => standing.plan.at(cell) != wanted.at(cell))
   for cell in changed { _ = next.build(cell, :floor) }
 
