@@ -123,7 +123,7 @@ aside p, dt { color: var(--muted-foreground); }
 .help { width: min(48rem, 94vw); max-width: none; background: var(--panel); }
 .help h2 { font: 1.5rem var(--font-heading); outline: none; }
 .help p { margin: 0 0 0.75rem; color: var(--foreground); }
-.help .shortcuts { display: grid; grid-template-columns: 1fr 1fr; column-gap: 2rem; }
+.help .shortcuts { display: grid; grid-template-columns: repeat(auto-fit, minmax(min(12rem, 40%), 1fr)); column-gap: 2rem; }
 
 /* In a short window the hall keeps its room, and the banquet is a scroll away. */
 @media (max-height: 36rem) {

@@ -1,8 +1,8 @@
 // Tests of Undo, as the player meets it.
-import test_tabs { BrowserTab, css, open_blank_tab, open_tab }
+import test_tabs { BrowserTab, css, open_blank_tab, open_tab, wait }
 import ./looking {
   cell_at, clock, color_at, drag, is_brass, let_pass, open_hall, place_of, point_at, press,
-  room_count, run_to, saved_layout, spot, take_picture,
+  room_count, run_to, saved_layout, set_shift, spot, take_picture,
 }
 import ./play/layout
 import ./play/scene { Scene }
@@ -184,4 +184,86 @@ test "Undo adds no row to the toolbar, in a wide window or a short one" {
   tab.store(:local, "stars/nested", `{"stars":3}`)
   tab.resize(width, height)
   expect tab.bounding_box(css(".toolbar")).height < (rows + 0.5) * tab.bounding_box("Undo").height
+}
+
+// ## Keys
+
+fn bolt_two_doors(tab: BrowserTab) {
+  for name in ["Maxwell", "Szilárd"] { tab.type("{name}'s hours", "Never") }
+}
+
+fn first_two_hours(tab: BrowserTab) -> (Text, Text) {
+  (tab.value("Maxwell's hours"), tab.value("Szilárd's hours"))
+}
+
+test "Ctrl+Z undoes once while it's held in a list, and not at all while a wall is dragged" {
+  set_time_limit(8m)
+  tab = open_paused(:icehouse, "Wall")
+  bolt_two_doors(tab)
+  expect tab.is_focused("Szilárd's hours")
+  for key in ["control", "z"] { tab.key_down(key) }
+  for _ in 0..20 {
+    wait(100ms)
+    tab.key_repeat("z")
+  }
+
+  for key in ["z", "control"] { tab.key_up(key) }
+  expect first_two_hours(tab) == ("not_at_all", "always")
+
+  before = saved_layout(tab, :icehouse)
+  point_at(tab, spot(3, 0))
+  tab.pointer_down()
+  point_at(tab, spot(3, 42))
+  tab.press("ctrl+z")
+  expect first_two_hours(tab) == ("not_at_all", "always")
+  tab.pointer_up()
+  expect room_count(tab) == 4
+  tab.press("ctrl+z")
+  expect saved_layout(tab, :icehouse) == before
+}
+
+test "Ctrl+Z and ⌘Z undo, but not Z alone, the keys for a redo, or any key in a dialog" {
+  tab = open_tab("/")
+  bolt_two_doors(tab)
+  for key in ["z", "ctrl+shift+z", "meta+shift+z", "ctrl+y", "?", "ctrl+z"] { tab.press(key) }
+  expect tab.has_text(css("dialog .shortcuts"), "Undo")
+    and tab.has_text(css("dialog"), "50 changes")
+  tab.press("escape")
+  tab.click("Start over")
+  tab.press("ctrl+z")
+  tab.click("Cancel")
+  expect first_two_hours(tab) == ("not_at_all", "not_at_all")
+
+  tab.press("meta+z")
+  expect first_two_hours(tab) == ("not_at_all", "always")
+  for _ in 0..2 {
+    tab.press("ctrl+z")
+    expect has_own_layout(tab, :icehouse) and tab.is_disabled("Undo")
+  }
+}
+
+test "a key that's held on the button undoes once, and the shortcuts outlast its last undo" {
+  set_time_limit(8m)
+  (tab, key) = (open_hall(), each("enter", "space"))
+  bolt_two_doors(tab)
+  tab.focus("Undo")
+  tab.key_down(key)
+  for _ in 0..3 { tab.key_repeat(key) }
+  tab.key_up(key)
+  expect first_two_hours(tab) == ("not_at_all", "always")
+
+  tab.press(key)
+  tab.press("p")
+  expect tab.is_disabled("Undo") and tab.attribute("Pause", "aria-pressed") == "true"
+}
+
+test "the keys go on working when an undo removes the list that has the focus" {
+  set_time_limit(8m)
+  tab = open_hall()
+  tab.type("Maxwell's rule", "Only fast out")
+  set_shift(tab, "Maxwell", "22:00", "04:00")
+  tab.press("ctrl+z")
+  expect (tab.value("Maxwell works from"), tab.value("Maxwell works until")) == ("22", "18")
+  for _ in 0..3 { tab.press("ctrl+z") }
+  expect has_own_layout(tab, :icehouse) and tab.is_disabled("Undo")
 }

@@ -3,12 +3,13 @@ import icons { Icon }
 import widgets/dialog
 import widgets/shortcuts { Command }
 import ../play/banquet
+import ../play/history { most_changes }
 import ../rules/demon { tape_length }
 import ./hand { Tool }
 import ./session
 import ./wording
 
-type Action = choose(Tool) | pause | hurry | explain
+type Action = choose(Tool) | undo | pause | hurry | explain
 
 var listener = shortcuts.Listener()
 var is_open = false
@@ -19,6 +20,7 @@ live commands = Tool.all.map(tool => Command {
   keys: "{Int(tool) + 1}",
 })
   + [
+    Command { id: Action.undo, label: "Undo", keys: "mod+z" },
     Command { id: Action.pause, label: "Pause", keys: "p" },
     Command { id: Action.hurry, label: "Hurry", keys: "h" },
     Command { id: Action.explain, label: "How it works", keys: "?" },
@@ -30,6 +32,7 @@ pub fn press(event: KeyEvent) {
   if event.repeat { return }
   match pressed {
     :choose(tool) => hand.choose(tool)
+    :undo => hand.undo()
     :pause => session.toggle_pause()
     :hurry => session.toggle_hurry()
     :explain => @is_open = true
@@ -99,5 +102,9 @@ view Explanation() {
     <b class="keeper">"An account"</b>" under each tape shows what that door has cost and done in "
     "this game: the squares used, and the heat out. That's the fast particles that left by it, "
     "less those that came in, so a door that hangs open can fall below zero."
+  </p>
+  <p>
+    <b class="cold">"Undo"</b>" takes back your last stroke, turn or order, for up to "
+    "{most_changes} changes. It doesn't turn the clock back."
   </p>
 }

@@ -30,6 +30,8 @@ pub view Undo() {
     data-tip="Take back the last change"
     disabled={not session.can_undo}
     on.click={hand.undo()}
+    // A browser clicks a button again and again while Enter is held.
+    on.keydown={if event.repeat and event.key == "Enter" { event.prevent_default() }}
   >
     <Icon name={icons.undo_2}/>"Undo"
   </button>
