@@ -1,12 +1,15 @@
 // Tests of Undo, as the player meets it.
+import json
 import test_tabs { BrowserTab, css, open_blank_tab, open_tab, wait }
 import ./looking {
   cell_at, clock, color_at, drag, is_brass, let_pass, open_hall, place_of, point_at, press,
-  room_count, run_to, saved_layout, set_shift, spot, take_picture,
+  room_count, run_to, saved_layout, set_shift, slide, spot, take_picture, touch,
 }
 import ./play/layout
 import ./play/scene { Scene }
+import ./rules/demon { Rule }
 import ./rules/lattice
+import ./rules/plan { Door }
 
 with test_tabs
 
@@ -266,4 +269,110 @@ test "the keys go on working when an undo removes the list that has the focus" {
   expect (tab.value("Maxwell works from"), tab.value("Maxwell works until")) == ("22", "18")
   for _ in 0..3 { tab.press("ctrl+z") }
   expect has_own_layout(tab, :icehouse) and tab.is_disabled("Undo")
+}
+
+// ## Strokes that are interrupted, and an undo that's refused
+
+test "a turn and an order that are chosen while the eraser is held are undone apart from it" {
+  set_time_limit(8m)
+  tab = open_paused(:icehouse, "Erase")
+  touch(tab, spot(14, 11), 1)
+  tab.press_in("Turn Maxwell's door around", "enter")
+  tab.type("Szilárd's rule", "Only fast out")
+  slide(tab, spot(20, 11), 1)
+  erased = saved_layout(tab, :icehouse)
+  tab.press("ctrl+z")
+  tab.press_in("Undo", "enter")
+  expect saved_layout(tab, :icehouse) == erased and not keepers(tab).has("Maxwell")
+  tab.finger_up(finger: 1)
+
+  var expected = layout.own(:icehouse)
+  expected.plan.set(cell_at(17, 11), :door(Door { keeper: :maxwell, outside: :south_west }))
+  for rule in [Rule.vent, Rule.sort] {
+    tab.click("Undo")
+    expected.orders[1].rule = rule
+    expect saved_layout(tab, :icehouse) == expected
+  }
+
+  tab.click("Undo")
+  expect has_own_layout(tab, :icehouse) and tab.is_disabled("Undo")
+}
+
+test "a stroke of the eraser is one change, however it's cut short" {
+  set_time_limit(8m)
+  tab = open_paused(:icehouse, "Erase")
+  touch(tab, spot(14, 11), 1)
+  tab.cancel_touch()
+  one_gap = saved_layout(tab, :icehouse)
+
+  touch(tab, spot(17, 31), 1)
+  tab.press("5")
+  tab.press("4")
+  tab.finger_up(finger: 1)
+  two_gaps = saved_layout(tab, :icehouse)
+
+  // The keys begin at column 26 of row 21, beside the cold room's wall.
+  tab.press_in(css("canvas"), "right")
+  tab.key_down("space")
+  tab.press("down")
+  tab.focus("Hurry")
+  tab.key_up("space")
+  for earlier in [two_gaps, one_gap, some(layout.own(:icehouse))] {
+    expect saved_layout(tab, :icehouse) != earlier
+    tab.click("Undo")
+    expect saved_layout(tab, :icehouse) == earlier
+  }
+}
+
+test "a stroke that goes on into another scene is undone only as far as that scene" {
+  set_time_limit(8m)
+  tab = open_paused(:icehouse, "Erase")
+  touch(tab, spot(14, 11), 1)
+  tab.type("Scene", "Rooms in rooms")
+  slide(tab, spot(21, 13), 1)
+  tab.finger_up(finger: 1)
+  expect not keepers(tab).has("Maxwell")
+  tab.click("Undo")
+  expect has_own_layout(tab, :nested) and tab.is_disabled("Undo")
+}
+
+test "an undo that would wall gas in changes nothing and says why, and waits for the candle" {
+  set_time_limit(8m)
+  var solid = layout.own(:bare)
+  for cell in lattice.disc(cell_at(8, 8), 4) { solid.plan.set(cell, :wall) }
+  tab = open_hall()
+  tab.store(:local, "layout/bare", json.encode(solid))
+  tab.type("Scene", "The bare hall")
+  tab.click("Erase")
+  drag(tab, spot(7, 8), spot(9, 8))
+  hollow = saved_layout(tab, :bare)
+
+  tab.click("Hurry")
+  tab.click("Candle")
+  point_at(tab, spot(22, 21))
+  tab.pointer_down()
+  tab.press("ctrl+z")
+  let_pass(tab, 5s)
+  tab.pointer_up()
+  tab.click("Pause")
+  tab.click("Carve another")
+  shown = tab.texts(css("aside, .reading"))
+  expect hollow != solid and tab.count(css(".toast")) == 0
+
+  tab.click("Undo")
+  expect tab.has_text(css(".toast"), "gas is sealed in where a wall would come back")
+  expect saved_layout(tab, :bare) == hollow and tab.texts(css("aside, .reading")) == shown
+  expect tab.is_enabled("Undo")
+}
+
+test "an undo works while the game runs, after gas has come into the gap" {
+  set_time_limit(8m)
+  tab = open_hall()
+  tab.click("Erase")
+  drag(tab, spot(14, 11), spot(20, 11))
+  let_pass(tab, 3s)
+  tab.press("ctrl+z")
+  expect has_own_layout(tab, :icehouse) and room_count(tab) == 3
+  let_pass(tab, 3s)
+  expect clock(tab) == "Day 1, 07:00" and tab.has_text(css(".books"), "2,400 particles")
 }
