@@ -11,9 +11,13 @@ import ./page/roster
 import ./page/session
 import ./page/stage
 import ./page/toolbar
+import ./play/game { Game }
 
 // Watching, choosing a scene and carving another swan save no layout.
 claim never uses kept.save_layout except [session.change_layout, session.start_over]
+
+// Every undo goes through the hand, which knows whether a stroke is being made.
+claim never uses Game.return_to except [hand.undo]
 
 // Nothing but a game's own verdict adds to the stars.
 claim never uses kept.enter_verdict except [session.keep_stars]

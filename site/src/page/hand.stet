@@ -68,6 +68,8 @@ pub fn withdraw(holder: Holder) {
 }
 
 pub fn undo() {
+  claim (session.undo called) == (old @stroke is none)
+
   if @stroke is none { session.undo() }
 }
 

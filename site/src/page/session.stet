@@ -162,6 +162,10 @@ pub fn add_door(at: Vec2) {
 }
 
 pub fn undo() {
+  // The player is told just when an undo is refused.
+  claim History.take_back.calls.size == 1
+  claim (toasts.show called) == (History.take_back returned false)
+
   _ = change_layout(it => if not @changes.take_back(edit it) {
     toasts.show("That can't be undone, since gas is sealed in where a wall would come back.")
   })

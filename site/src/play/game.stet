@@ -331,8 +331,11 @@ pub fn Game.return_to(edit self, earlier: Layout) -> Bool {
     identical(self, old self)
   }
 
-  // It's never refused unless some gas is in the way.
-  claim result or any one in old @hall.particles { not earlier.plan.at(one.cell).holds_gas() }
+  // Only gas that's where a wall or a door comes back can be moved, or can stop it.
+  claim rebuilding.moves_only_gas_in_the_way(@hall, old @hall, earlier.plan)
+  claim result or any one in old @hall.particles {
+    rebuilding.is_in_the_way(one, old @hall.plan, earlier.plan)
+  }
 
   @hall = rebuilding.to_plan(@hall, earlier.plan) else return false
   for name in Name.all { @instruct(name, earlier.orders_for(name)) }
@@ -342,7 +345,7 @@ pub fn Game.return_to(edit self, earlier: Layout) -> Bool {
 
 // A door that now points along its wall would take both sides for its outside, so it's turned.
 fn Game.follow_new_walls(edit self) {
-  claim @hall.plan.has_one_sided_doors()
+  claim @hall.plan.has_one_sided_doors() and @hall.particles == old @hall.particles
   claim if (old @hall.plan).has_one_sided_doors() { @hall.plan == old @hall.plan }
   claim every cell: Cell {
     (@hall.plan.at(cell) == :floor) == ((old @hall.plan).at(cell) == :floor)

@@ -1,6 +1,7 @@
 // The changes to a layout that can still be taken back.
 import extra/undo
-import ../rules/plan { Door }
+import ../rules/lattice { Cell }
+import ../rules/plan { Door, Tile }
 import ./game { Game }
 import ./layout { Layout }
 
@@ -26,6 +27,16 @@ pub fn History.add(edit self, before: Layout, after: Layout) {
 
 // The layout `start`, with the order or the turn that led from `before` to `after`.
 fn with_choice(start: Layout, before: Layout, after: Layout) -> Layout {
+  claim result.orders == after.orders
+  claim every cell: Cell {
+    is_turned = after.plan.at(cell) != before.plan.at(cell)
+    result.plan.at(cell) == match start.plan.at(cell) {
+      :door(door) if is_turned =>
+        Tile.door(Door { keeper: door.keeper, outside: door.outside.reversed() })
+      else => start.plan.at(cell)
+    }
+  }
+
   var floor = start.plan
   for (cell, door) in start.plan.doors() {
     if after.plan.at(cell) != before.plan.at(cell) {
@@ -48,6 +59,7 @@ pub fn History.end_stroke(edit self) {
 // is then still the latest.
 pub fn History.take_back(edit self, edit played: Game) -> Bool {
   require @before_stroke is none
+  claim result or identical(played, old played)
 
   var earlier = played.layout()
   if not @steps.undo(edit earlier) or played.return_to(earlier) { return true }

@@ -75,6 +75,8 @@ pub fn is_on_edge(cell: Cell) -> Bool {
 }
 
 pub fn cells_where(is_wanted: fn(Cell) -> Bool) -> List<Cell> {
+  claim every cell: Cell { result.has(cell) == is_wanted(cell) }
+
   var cells = List<Cell>()
   for cell in 0..cell_count {
     if is_wanted(cell) { cells.push(cell) }
