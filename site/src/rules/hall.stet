@@ -261,6 +261,7 @@ pub fn Hall.build(edit self, cell: Cell, tile: Tile) -> Bool {
     == (tile.holds_gas()
       or (old @plan).floor_beside(cell) is not none
       or every one in old @particles { one.cell != cell })
+  claim if tile.holds_gas() { @particles == old @particles }
   claim every other: Cell { other == cell or @plan.at(other) == (old @plan).at(other) }
   claim every index, was in old @particles {
     now = @particles[index]
