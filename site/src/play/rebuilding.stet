@@ -43,10 +43,11 @@ pub fn to_plan(standing: Hall, wanted: Plan) -> Hall? {
 
     invariant moves_only_gas_in_the_way(next, standing, wanted)
 
-    if way_out[cell] is not none and would_trap_gas(next, wanted, cell) {
-      _ = next.build(cell, :wall)
-    }
-
+    // A door is first made a wall if gas has been pushed onto its cell, or would be trapped there.
+    is_fouled = wanted.at(cell) is :door(_)
+      and (has_pushed_gas(next, standing, cell)
+        or (way_out[cell] is not none and would_trap_gas(next, wanted, cell)))
+    if is_fouled and not next.build(cell, :wall) { return none }
     if not next.build(cell, wanted.at(cell)) { return none }
   }
 
@@ -58,17 +59,31 @@ pub spec fn is_in_the_way(one: Particle, floor: Plan, wanted: Plan) -> Bool {
   wanted.at(one.cell) != :floor and wanted.at(one.cell) != floor.at(one.cell)
 }
 
-// Each particle keeps its speed and its heading, and its place too unless it was in the way.
+// Each particle keeps its speed and its heading, and its place too unless it was in the way. One
+// that's moved ends on the floor, and never in a doorway.
 pub spec fn moves_only_gas_in_the_way(now: Hall, earlier: Hall, wanted: Plan) -> Bool {
   now.particles.size == earlier.particles.size and every index, was in earlier.particles {
     one = now.particles[index]
     Particle { ..one, cell: was.cell } == was
-      and (one.cell == was.cell or is_in_the_way(was, earlier.plan, wanted))
+      and (one.cell == was.cell
+        or (is_in_the_way(was, earlier.plan, wanted) and now.plan.at(one.cell) == :floor))
   }
+}
+
+fn has_pushed_gas(now: Hall, earlier: Hall, cell: Cell) -> Bool {
+  require now.particles.size == earlier.particles.size
+  claim result == any index, one in now.particles {
+    one.cell == cell and earlier.particles[index].cell != cell
+  }
+
+  for index, one in now.particles {
+    if one.cell == cell and earlier.particles[index].cell != cell { return true }
+  }
+
+  false
 }
 
 // Nothing collides in a doorway, so a particle that's heading along its wall would never leave it.
 fn would_trap_gas(standing: Hall, wanted: Plan, cell: Cell) -> Bool {
-  wanted.at(cell) is :door(_)
-    and standing.particles.any(one => one.cell == cell and not wanted.is_passage(cell, one.heading))
+  standing.particles.any(one => one.cell == cell and not wanted.is_passage(cell, one.heading))
 }

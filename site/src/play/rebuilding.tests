@@ -57,6 +57,18 @@ test "a door that was walled in comes back round the gas that it had" {
   expect rebuilt(before, wanted).particles == before.particles
 }
 
+test "no wall pushes gas into a doorway, even if it has nowhere else to go" {
+  var wanted = walled(lattice.disc(middle - 1, 2).filter(cell => lattice.column_of(cell) < 26))
+  wanted.set(middle, doorway)
+  pushed = rebuilt(gas_on(Plan(), [middle - 1], heading: :north_east), wanted).particles[0]
+  expect wanted.at(pushed.cell) == :floor
+
+  wanted = walled(lattice.disc(middle, 2))
+  wanted.set(middle, doorway)
+  near = each(lattice.ring(middle, 1))
+  expect to_plan(gas_on(walled(lattice.ring(middle, 2)), [near]), wanted) is none
+}
+
 // Each cell is a wall with this chance in ten.
 fn rubble(cells: [Cell], chance: Int, edit dice: random.Rng) -> Plan {
   var walls = List<Cell>()
