@@ -8,11 +8,18 @@ import ./play/layout { Layout }
 import ./play/scene { Scene }
 import ./rules/lattice { Cell }
 
-// The GPU is drawn in software, so it draws only when a test asks for a picture.
-pub fn open_hall() -> BrowserTab {
+pub fn open_hall() -> BrowserTab { visit_hall(open_blank_tab(), 1280, 800) }
+
+pub fn open_touch_hall(width: Int, height: Int) -> BrowserTab {
   tab = open_blank_tab()
+  tab.add_touch_screen()
+  visit_hall(tab, width, height)
+}
+
+// The GPU is drawn in software, so it draws only when a test asks for a picture.
+fn visit_hall(tab: BrowserTab, width: Int, height: Int) -> BrowserTab {
   tab.add_gpu()
-  tab.resize(1280, 800)
+  tab.resize(width, height)
   tab.set_frame_rate(20)
   tab.visit("/")
   tab.set_gpu_drawing(false)

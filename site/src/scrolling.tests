@@ -1,0 +1,63 @@
+// Tests that the hall, which takes every touch for a stroke, never keeps a player from scrolling.
+import test_tabs { BoundingBox, BrowserTab, css }
+import ./looking { open_touch_hall, saved_layout, slide, spot, touch }
+
+with test_tabs
+
+const hall = css("canvas")
+
+// The least width of a strip that a finger can scroll by.
+const strip = 44.0
+
+data Screen { width: F64, height: F64 }
+
+fn Screen.shows(self, box: BoundingBox) -> Bool {
+  0.0 <= box.x <= @width - box.width and 0.0 <= box.y <= @height - box.height
+}
+
+// Swipes toward the target, from the middle of a strip that's clear of the hall.
+fn swipe_toward(tab: BrowserTab, screen: Screen, target: Str, distance: F64) {
+  (goal, box, page) =
+    (tab.bounding_box(target), tab.bounding_box(hall), tab.bounding_box(css("main")))
+  x = goal.x + goal.width / 2.0
+  starts = [
+    strip / 2.0,
+    box.y - strip / 2.0,
+    box.y + box.height + strip / 2.0,
+    screen.height - strip / 2.0,
+  ].filter(y => {
+    finger = BoundingBox { x, y: y - strip / 2.0 + 0.5, width: 1, height: strip - 1.0 }
+    screen.shows(finger) and not finger.overlaps(box)
+  })
+
+  (start, travel) = if goal.y < 0.0 { (starts.min(), distance) } else { (starts.max(), -distance) }
+  y = start else panic("the hall has left no strip to scroll by")
+  tab.finger_down(css("main"), x - page.x, y - page.y)
+  tab.finger_move(css("main"), x - page.x, y + travel - page.y)
+  tab.finger_up()
+}
+
+test "on a touch screen the whole hall shows, and swipes reach the last demon and build nothing" {
+  set_time_limit(8m)
+  (width, height) = each((800, 360), (667, 375), (568, 320), (844, 390), (800, 600), (390, 800))
+  (tab, screen) =
+    (open_touch_hall(width, height), Screen { width: F64(width), height: F64(height) })
+  tab.press("p")
+  expect screen.shows(tab.bounding_box(hall))
+  expect not tab.overflows_horizontally(css("html, .table, aside"))
+
+  for target in ["Wipe Brillouin's tape", "Undo"] {
+    for _ in 0..20 {
+      if screen.shows(tab.bounding_box(target)) { break }
+      swipe_toward(tab, screen, target, 153)
+    }
+
+    expect screen.shows(tab.bounding_box(target))
+  }
+
+  expect saved_layout(tab, :icehouse) is none
+  touch(tab, spot(31, 35), 1)
+  slide(tab, spot(35, 35), 1)
+  tab.finger_up()
+  expect tab.count(css(".reading")) == 4 and saved_layout(tab, :icehouse) is not none
+}
