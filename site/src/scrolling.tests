@@ -1,5 +1,5 @@
 // Tests that the hall, which takes every touch for a stroke, never keeps a player from scrolling.
-import test_tabs { BoundingBox, BrowserTab, css }
+import test_tabs { BoundingBox, BrowserTab, css, open_tab }
 import ./looking { open_touch_hall, saved_layout, slide, spot, touch }
 
 with test_tabs
@@ -60,4 +60,22 @@ test "on a touch screen the whole hall shows, and swipes reach the last demon an
   slide(tab, spot(35, 35), 1)
   tab.finger_up()
   expect tab.count(css(".reading")) == 4 and saved_layout(tab, :icehouse) is not none
+}
+
+// These lie on both sides of each size at which the style sheet changes the page's layout.
+const sides: List<Int> = [320, 321, 390, 480, 576, 577, 667, 800, 801, 1024, 1920]
+
+test "in any window the hall fits, and however it's scrolled it leaves a strip to scroll by" {
+  set_time_limit(8m)
+  tab = open_tab("/")
+  for width in sides {
+    for height in sides {
+      tab.resize(width, height)
+      (screen, box) = (Screen { width: F64(width), height: F64(height) }, tab.bounding_box(hall))
+      expect screen.shows(box) and not tab.overflows_horizontally(css("html, .table, aside"))
+
+      // At worst the hall is in the middle, with half of the spare height on each side.
+      expect (screen.height - box.height) / 2.0 >= strip
+    }
+  }
 }
