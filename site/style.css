@@ -23,6 +23,8 @@ main { display: grid; grid-template-columns: minmax(0, 1fr) 22rem; height: 100dv
 /* The hall and its toolbar */
 
 .table { display: flex; flex-direction: column; gap: 0.5rem; min-height: 0; padding: 0.75rem; }
+.bench { display: contents; }
+.toolbar, .banquet { order: -1; }
 .toolbar, .clock { display: flex; flex-wrap: wrap; align-items: center; gap: 0.5rem 0.75rem; }
 .toolbar > button, .toolbar > .segmented button { padding-inline: 0.45rem; }
 .scenes { display: flex; gap: 0.25rem; }
@@ -125,27 +127,35 @@ aside p, dt { color: var(--muted-foreground); }
 .help p { margin: 0 0 0.75rem; color: var(--foreground); }
 .help .shortcuts { display: grid; grid-template-columns: repeat(auto-fit, minmax(min(12rem, 40%), 1fr)); column-gap: 2rem; }
 
-/* In a short window the hall keeps its room, and the banquet is a scroll away. */
+/* In a small window the toolbar and the whole hall come first, and the banquet is a scroll away.
+   A finger on the hall can't scroll, so the hall leaves a strip above or below it. */
+@media (max-height: 36rem), (orientation: portrait), (max-width: 50rem) {
+  .bench { flex: none; display: flex; flex-direction: column; gap: inherit; max-height: calc(100svh - 1rem); }
+  .stage { flex: 0 1 auto; width: 100%; aspect-ratio: 54 / 38; max-height: calc(100svh - 8.5rem); }
+  .banquet { order: 0; }
+}
+
 @media (max-height: 36rem) {
   .table { overflow-y: auto; }
-  .stage { flex: 0 0 calc(100dvh - 8.5rem); }
-  .banquet { order: 1; }
 }
 
 @media (orientation: portrait), (max-width: 50rem) {
   main { display: block; height: auto; }
   .table { padding: 0.5rem; }
-  .stage { flex: none; aspect-ratio: 54 / 38; }
   .toolbar, .clock { column-gap: 0.35rem; }
   .toolbar > .segmented { width: 100%; }
   .toolbar > .segmented button { flex: 1; padding-inline: 0.25rem; }
   .clock time { font-size: 0.9rem; }
   aside { border: 0; }
   .roster ul { margin: 0; padding-inline: 0; overflow: visible; }
-  .banquet { order: 1; }
   .banquet header { display: flex; flex-wrap: wrap; align-items: baseline; justify-content: space-between; column-gap: 1rem; }
   .banquet ol { grid-auto-flow: row; justify-content: stretch; width: 100%; }
   .banquet li { display: flex; align-items: baseline; }
   .banquet .stars { flex: 0 0 2.9rem; }
   .banquet small { order: 1; margin-inline-start: auto; white-space: nowrap; }
+}
+
+/* The five tools have room only for their words. */
+@media (max-width: 24rem) {
+  .toolbar > .segmented svg { display: none; }
 }

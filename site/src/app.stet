@@ -30,10 +30,12 @@ claim before session.start_over() {
 view Page() {
   <main class="dark" on.keydown={help.press(event)}>
     <div class="table">
-      <div class="toolbar"><toolbar.Tools/><toolbar.Undo/><toolbar.Scenes/><toolbar.Clock/></div>
-      <goal.Terms/>
-      <stage.Stage/>
+      <div class="bench">
+        <div class="toolbar"><toolbar.Tools/><toolbar.Undo/><toolbar.Scenes/><toolbar.Clock/></div>
+        <stage.Stage/>
+      </div>
       <p class="hint">{hand.tool.hint}</p>
+      <goal.Terms/>
     </div>
     <aside>
       <header>

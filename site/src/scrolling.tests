@@ -1,6 +1,6 @@
 // Tests that the hall, which takes every touch for a stroke, never keeps a player from scrolling.
-import test_tabs { BoundingBox, BrowserTab, css, open_tab }
-import ./looking { open_touch_hall, saved_layout, slide, spot, touch }
+import test_tabs { BoundingBox, BrowserTab, css, open_blank_tab }
+import ./looking { open_touch_hall, room_count, saved_layout, slide, spot, touch }
 
 with test_tabs
 
@@ -38,36 +38,45 @@ fn swipe_toward(tab: BrowserTab, screen: Screen, target: Str, distance: F64) {
 }
 
 test "on a touch screen the whole hall shows, and swipes reach the last demon and build nothing" {
-  set_time_limit(8m)
-  (width, height) = each((800, 360), (667, 375), (568, 320), (844, 390), (800, 600), (390, 800))
-  (tab, screen) =
-    (open_touch_hall(width, height), Screen { width: F64(width), height: F64(height) })
+  set_time_limit(16m)
+  tab = open_touch_hall(800, 360)
   tab.press("p")
-  expect screen.shows(tab.bounding_box(hall))
-  expect not tab.overflows_horizontally(css("html, .table, aside"))
+  for (width, height) in [(800, 360), (667, 375), (568, 320), (844, 390), (800, 600), (390, 800)] {
+    tab.resize(width, height)
+    screen = Screen { width: F64(width), height: F64(height) }
+    expect screen.shows(tab.bounding_box(hall))
+    expect not tab.overflows_horizontally(css("html, .table, aside"))
 
-  for target in ["Wipe Brillouin's tape", "Undo"] {
-    for _ in 0..20 {
-      if screen.shows(tab.bounding_box(target)) { break }
-      swipe_toward(tab, screen, target, 153)
+    for target in ["Wipe Brillouin's tape", "Undo", "Room"] {
+      for _ in 0..20 {
+        if screen.shows(tab.bounding_box(target)) { break }
+        swipe_toward(tab, screen, target, 153)
+      }
+
+      expect screen.shows(tab.bounding_box(target))
     }
 
-    expect screen.shows(tab.bounding_box(target))
+    expect saved_layout(tab, :icehouse) is none
+    touch(tab, spot(31, 35), 1)
+    slide(tab, spot(35, 35), 1)
+    tab.finger_up()
+    expect room_count(tab) == 4 and saved_layout(tab, :icehouse) is not none
+    tab.tap("Undo")
+    tab.store(:local, "layout/icehouse", none)
   }
-
-  expect saved_layout(tab, :icehouse) is none
-  touch(tab, spot(31, 35), 1)
-  slide(tab, spot(35, 35), 1)
-  tab.finger_up()
-  expect tab.count(css(".reading")) == 4 and saved_layout(tab, :icehouse) is not none
 }
 
 // These lie on both sides of each size at which the style sheet changes the page's layout.
-const sides: List<Int> = [320, 321, 390, 480, 576, 577, 667, 800, 801, 1024, 1920]
+const sides: List<Int> = [320, 384, 385, 480, 576, 577, 667, 800, 801, 1024, 1920]
 
 test "in any window the hall fits, and however it's scrolled it leaves a strip to scroll by" {
   set_time_limit(8m)
-  tab = open_tab("/")
+  tab = open_blank_tab()
+
+  // A touch screen's larger buttons, and a scene's stars, give the toolbar more rows.
+  if each(false, true) { tab.add_touch_screen() }
+  tab.store(:local, "stars/nested", `{"stars":3}`)
+  tab.visit("/")
   for width in sides {
     for height in sides {
       tab.resize(width, height)
