@@ -1,0 +1,96 @@
+// Tests of double clicks and double taps on what lies over the hall.
+import test_tabs { BrowserTab, css, wait }
+import ./looking {
+  drag, let_pass, open_hall, open_touch_hall, place_of, point_at, room_count, run_to, saved_layout,
+  slide, spot, touch,
+}
+import ./play/game { Game }
+import ./play/geometry
+import ./play/layout
+import ./play/scene { Scene }
+import ./rules/lattice
+
+with test_tabs
+
+fn click_twice(tab: BrowserTab, target: Str) {
+  tab.click(target)
+  wait(120ms)
+  tab.pointer_down()
+  tab.pointer_up()
+}
+
+// The second tap lands a little to one side, as a finger's does.
+fn tap_twice(tab: BrowserTab, target: Str) {
+  (box, page) = (tab.bounding_box(target), tab.bounding_box(css("main")))
+  tab.tap(target)
+  wait(120ms)
+  tab.finger_down(
+    css("main"),
+    box.x + box.width / 2.0 + 12.0 - page.x,
+    box.y + box.height / 2.0 - page.y,
+  )
+  tab.finger_up()
+}
+
+// A scene that has nothing saved has its own layout.
+fn wall_count(tab: BrowserTab, setting: Scene) -> Int {
+  floor = (saved_layout(tab, setting) else layout.own(setting)).plan
+  lattice.cells_where(cell => floor.at(cell) == :wall).size
+}
+
+fn melt_swan(tab: BrowserTab, setting: Scene) {
+  tab.click("Candle")
+  tab.press("h")
+  tab.press("p")
+  point_at(tab, geometry.center_of(setting.swan))
+  tab.pointer_down()
+  let_pass(tab, 5s)
+  tab.pointer_up()
+  tab.press("p")
+  tab.press("h")
+}
+
+test "a double click on Cancel changes nothing, and one on Yes leaves the scene's own layout" {
+  set_time_limit(8m)
+  tab = open_hall()
+  tab.click("Pause")
+  tab.type("Maxwell's rule", "Only fast out")
+  tab.click("Start over")
+  click_twice(tab, "Cancel")
+  expect wall_count(tab, :icehouse) == 91 and room_count(tab) == 3
+  expect tab.value("Maxwell's rule") == "vent"
+
+  tab.click("Start over")
+  tab.double_click("Yes, start over")
+  expect saved_layout(tab, :icehouse) == layout.own(:icehouse) and tab.is_disabled("Undo")
+  tab.reload()
+  expect room_count(tab) == 3 and tab.value("Maxwell's rule") == "sort"
+}
+
+test "a double click on Dismiss only dismisses the verdict" {
+  set_time_limit(32m)
+  tab = open_hall()
+  run_to(tab, "Day 3, 20:00")
+  tab.double_click("Dismiss")
+  expect tab.count(css(".verdict")) == 0 and wall_count(tab, :icehouse) == 91
+}
+
+test "a double tap on Carve another begins one game with no wall, and a second later a drag builds" {
+  set_time_limit(8m)
+  tab = open_touch_hall(390, 800)
+  tab.click("Pause")
+  tab.type("Scene", "The bare hall")
+  melt_swan(tab, :bare)
+  tab.tap("Room")
+  tap_twice(tab, "Carve another")
+  expect wall_count(tab, :bare) == 0 and tab.count(css(".ending")) == 0
+
+  // The bare hall's first game was this tab's second.
+  expect tab.has_text(css(".books"), "Energy {Game.new(:bare, 3).hall.energy().with_commas()} =")
+
+  wait(1s)
+  touch(tab, spot(22, 21), 1)
+  slide(tab, spot(29, 21), 1)
+  tab.finger_up()
+  expect wall_count(tab, :bare) == 42 and room_count(tab) == 2
+}
