@@ -1,9 +1,10 @@
 // Tests of double clicks and double taps on what lies over the hall.
 import test_tabs { BrowserTab, css, wait }
 import ./looking {
-  drag, let_pass, open_hall, open_touch_hall, place_of, point_at, room_count, run_to, saved_layout,
-  slide, spot, touch,
+  drag, let_pass, open_hall, open_touch_hall, place_of, point_at, press, room_count, run_to,
+  saved_layout, slide, spot, touch,
 }
+import ./page/hand { Tool }
 import ./play/game { Game }
 import ./play/geometry
 import ./play/layout
@@ -93,4 +94,98 @@ test "a double tap on Carve another begins one game with no wall, and a second l
   slide(tab, spot(29, 21), 1)
   tab.finger_up()
   expect wall_count(tab, :bare) == 42 and room_count(tab) == 2
+}
+
+// Each of these lies over the hall, and goes away when it's clicked.
+type Cover = question | help | message
+
+// Shows one, and returns its button.
+fn bring_up(tab: BrowserTab, cover: Cover) -> Text {
+  match cover {
+    :question => {
+      tab.click("Start over")
+      "Cancel"
+    }
+    :help => {
+      tab.press("?")
+      "Back to the hall"
+    }
+    :message => {
+      tab.press("3")
+      press(tab, spot(4, 4))
+      css(".toast button")
+    }
+  }
+}
+
+test "whatever the button, the tool and the pointer, a second press begins no stroke" {
+  set_time_limit(16m)
+  tab = open_hall()
+  tab.click("Pause")
+  for cover in Cover.all {
+    for tool in Tool.all {
+      for (is_finger, gap) in [(false, 0ms), (true, 120ms), (false, 450ms)] {
+        tab.click(tool.title)
+        tab.type("Maxwell's rule", "Only fast out")
+        button = bring_up(tab, cover)
+        if cover == :message { tab.click(tool.title) }
+        under = place_of(tab, button)
+        if is_finger { tab.tap(button) } else { tab.click(button) }
+        wait(gap)
+        if is_finger { touch(tab, under, 1) } else { tab.pointer_down() }
+
+        // Undo would do nothing during a stroke, even the candle's.
+        tab.press("ctrl+z")
+        if is_finger { tab.finger_up() } else { tab.pointer_up() }
+        expect saved_layout(tab, :icehouse) == layout.own(:icehouse) and tab.is_disabled("Undo")
+        wait(600ms)
+      }
+    }
+  }
+}
+
+test "a double click wipes no door under its button, and builds nothing beside the help" {
+  set_time_limit(8m)
+  tab = open_hall()
+  for tool in ["Wall", "Door"] {
+    tab.click(tool)
+    press(tab, spot(39, 22))
+  }
+
+  let_pass(tab, 2s)
+  tab.click("Pause")
+  tab.click("Room")
+  books = tab.texts(css(".books"))
+  tab.click("Start over")
+  expect (place_of(tab, "Cancel") - spot(39, 22)).length() < 2.5
+  click_twice(tab, "Cancel")
+  expect tab.texts(css(".books")) == books and tab.count(css("li:last-child .tape .cold")) > 0
+
+  // A click outside the help closes it.
+  wait(1s)
+  point_at(tab, spot(3, 21))
+  tab.press("?")
+  for _ in 0..2 {
+    tab.pointer_down()
+    tab.pointer_up()
+  }
+
+  expect tab.count(css("dialog")) == 0 and wall_count(tab, :icehouse) == 91
+}
+
+test "a double tap on Dismiss doesn't press Carve another, which moves up into its place" {
+  set_time_limit(32m)
+  tab = open_touch_hall(390, 800)
+  run_to(tab, "Day 3, 20:00")
+  melt_swan(tab, :icehouse)
+  was = tab.bounding_box("Dismiss")
+  tab.tap("Dismiss")
+  wait(120ms)
+  expect tab.count(css(".verdict")) == 0 and tab.bounding_box("Carve another").overlaps(was)
+  tab.tap("Carve another")
+  expect tab.count(css(".ending")) == 1
+
+  wait(1s)
+  tab.tap("Carve another")
+  expect tab.count(css(".ending")) == 0
 }
