@@ -2,6 +2,7 @@
 import widgets/dialog
 import widgets/toasts
 import widgets/tooltips
+import ./page/clicks
 import ./page/gauges
 import ./page/goal
 import ./page/hand
@@ -27,8 +28,11 @@ claim before session.start_over() {
   dialog.confirm returned true or session.has_building_to_lose returned false
 }
 
+// No pointer presses the hall with the second half of a double click.
+claim before hand.press(holder, _) { holder == :keyboard or clicks.is_second returned false }
+
 view Page() {
-  <main class="dark" on.keydown={help.press(event)}>
+  <main class="dark" on.keydown={help.press(event)} on.pointerup={clicks.note(event)}>
     <div class="table">
       <div class="bench">
         <div class="toolbar"><toolbar.Tools/><toolbar.Undo/><toolbar.Scenes/><toolbar.Clock/></div>

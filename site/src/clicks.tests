@@ -1,4 +1,5 @@
 // Tests of double clicks and double taps on what lies over the hall.
+import shading { vec2 }
 import test_tabs { BrowserTab, css, wait }
 import ./looking {
   drag, let_pass, open_hall, open_touch_hall, place_of, point_at, press, room_count, run_to,
@@ -122,6 +123,9 @@ test "whatever the button, the tool and the pointer, a second press begins no st
   set_time_limit(16m)
   tab = open_hall()
   tab.click("Pause")
+
+  // In a smaller window, the help's button is beside the hall.
+  tab.resize(1920, 1080)
   for cover in Cover.all {
     for tool in Tool.all {
       for (is_finger, gap) in [(false, 0ms), (true, 120ms), (false, 450ms)] {
@@ -188,4 +192,24 @@ test "a double tap on Dismiss doesn't press Carve another, which moves up into i
   wait(1s)
   tab.tap("Carve another")
   expect tab.count(css(".ending")) == 0
+}
+
+test "a press counts if it's later or farther than a double click's, or follows one on the hall" {
+  set_time_limit(8m)
+  tab = open_hall()
+  tab.click("Pause")
+  tab.type("Maxwell's rule", "Only fast out")
+  for (gap, aside) in [(550ms, vec2(0, 0)), (0ms, vec2(-4.5, 0))] {
+    tab.click("Start over")
+    under = place_of(tab, "Cancel")
+    tab.click("Cancel")
+    wait(gap)
+    press(tab, under + aside)
+    expect wall_count(tab, :icehouse) > 91
+    tab.click("Undo")
+  }
+
+  tab.click("Wall")
+  for column in [30, 31] { press(tab, spot(column, 35)) }
+  expect wall_count(tab, :icehouse) == 93
 }

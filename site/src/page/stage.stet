@@ -6,6 +6,7 @@ import shading { Vec2, vec2 }
 import ../draw/motion { Motion }
 import ../draw/picture
 import ../play/geometry
+import ./clicks
 import ./cursor
 import ./goal
 import ./hand
@@ -54,9 +55,15 @@ fn place_of(event: PointerEvent) -> Vec2 {
 }
 
 fn press(event: PointerEvent) {
-  if event.button != 0 { return }
+  if event.button != 0 or clicks.is_second(event) { return }
   cursor.hide()
   hand.press(:pointer(event.id), place_of(event))
+}
+
+fn release(event: PointerEvent) {
+  // The page mustn't take this for a double click's first half, or a quick second stroke is lost.
+  event.stop_propagation()
+  hand.release(:pointer(event.id), place_of(event))
 }
 
 pub view Stage() {
@@ -76,7 +83,7 @@ pub view Stage() {
         on.mount={@screen = element}
         on.pointerdown={press(event)}
         on.pointermove={hand.move(:pointer(event.id), place_of(event))}
-        on.pointerup={hand.release(:pointer(event.id), place_of(event))}
+        on.pointerup={release(event)}
         on.pointercancel={hand.withdraw(:pointer(event.id))}
         on.pointerleave={hand.withdraw(:pointer(event.id))}
         on.keydown={cursor.key_down(event)}
