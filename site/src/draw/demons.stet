@@ -21,7 +21,7 @@ data Face { center: Vec2, gaze: Vec2, skin: Rgb, wakefulness: F32, mouth: F32 }
 
 pub fn draw(edit pass: RenderPass, shown: Hall, hour: Hour, moving: Motion, pixel_size: F32) {
   faces = shown.plan.doors().filter_map(((cell, door)) => {
-    duty = shown.fixtures.demon(door.keeper).duty_at(hour)
+    duty = shown.duty_of(door.keeper, cell, hour)
     if duty == :bolted { return none }
     (pose, is_asleep) = (moving.pose(door.keeper), duty == :asleep)
     own_time = moving.seconds + F32(Int(door.keeper)) * 0.37

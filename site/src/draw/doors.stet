@@ -40,7 +40,7 @@ pub fn draw(edit pass: RenderPass, shown: Hall, hour: Hour, moving: Motion, pixe
     (keeper, pose) = (shown.fixtures.demon(door.keeper), moving.pose(door.keeper))
     (center, outward) = (center_of(cell), outward_from(shown.plan, cell, door))
     lines.extend(leaves(center, outward, pose.openness))
-    match keeper.duty_at(hour) {
+    match shown.duty_of(door.keeper, cell, hour) {
       :working => lines.extend(arrows(center, outward, keeper.rule))
       :bolted => lines.extend(bolt(center, outward) + padlock(center))
       :asleep => {}

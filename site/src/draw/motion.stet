@@ -27,7 +27,8 @@ pub fn Motion.follow(edit self, shown: Hall, hour: Hour, seconds: F32) {
   ease = 1 - exp(seconds * -14)
   for (cell, door) in shown.plan.doors() {
     keeper = shown.fixtures.demon(door.keeper)
-    is_open = keeper.duty_at(hour) == :asleep or shown.particles.any(one => one.cell == cell)
+    is_open = shown.duty_of(door.keeper, cell, hour) == :asleep
+      or shown.particles.any(one => one.cell == cell)
     edit pose = @poses[Int(door.keeper)]
     pose.written = mix(pose.written, F32(keeper.tape.size), ease)
     pose.openness = mix(pose.openness, if is_open { 1 } else { 0 }, ease)

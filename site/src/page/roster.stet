@@ -1,20 +1,21 @@
 // The demons that have doors, each with its tape, its orders and its account.
 import icons { Icon }
 import ../rules/demon { Duty, Name, Orders, Rule, Square, tape_length }
+import ../rules/lattice { Cell }
 import ./session
 import ./timetable { Timetable }
 import ./wording
 
 pub view Roster() {
-  live keepers = session.current.keepers()
+  live doors = session.current.hall.plan.doors().sorted_by(((_, door)) => Int(door.keeper))
 
   <section class="roster" aria-label="The demons">
-    <h2>"Demons"<small class="muted">"{@keepers.size} of {Name.all.size} have doors"</small></h2>
-    if @keepers.is_empty() {
+    <h2>"Demons"<small class="muted">"{@doors.size} of {Name.all.size} have doors"</small></h2>
+    if @doors.is_empty() {
       <p>"Draw a room round the swan, and then put doors in its wall."</p>
     }
     <ul>
-      for name in @keepers { <Keeper name={name}/> }
+      for (site, door) in @doors key door.keeper { <Keeper name={door.keeper} site={site}/> }
     </ul>
   </section>
 }
@@ -25,9 +26,10 @@ table icon_of(duty: Duty) -> icons.Drawing {
   :bolted  => icons.lock
 }
 
-view Keeper(name: Name) {
+view Keeper(name: Name, site: Cell) {
   keeper = session.current.hall.fixtures.demon(name)
-  (orders, duty) = (keeper.orders(), keeper.duty_at(session.current.hour()))
+  (orders, duty) =
+    (keeper.orders(), session.current.hall.duty_of(name, site, session.current.hour()))
 
   <li class={duty.name} class.full={keeper.is_full()}>
     <b>{name.title}</b>

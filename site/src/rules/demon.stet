@@ -1,5 +1,5 @@
 // The demons who keep the doors. Each has a rule to sort by, and a tape that its decisions fill.
-import ./hours { Hour, Hours }
+import ./hours { Hours }
 import ./particle { Speed }
 
 pub const tape_length = 48
@@ -74,12 +74,6 @@ pub fn Demon.is_full(self) -> Bool {
   claim result == (@tape.size >= 48)
 
   @tape.size == tape_length
-}
-
-// A bolt shuts even the door of a demon that would be asleep.
-pub fn Demon.duty_at(self, hour: Hour) -> Duty {
-  if not @hours.has(hour) { return :bolted }
-  if @is_full() { :asleep } else { :working }
 }
 
 pub fn Demon.orders(self) -> Orders {

@@ -1,7 +1,7 @@
 // The hall, which is the gas together with all that it can touch. Other modules can change a Hall
 // only through these methods, so its rules hold whatever the player or the weather does.
 import random { Rng }
-import ./demon { Name, Orders, tape_length }
+import ./demon { Duty, Name, Orders, tape_length }
 import ./fixtures { Fixtures }
 import ./hours { Hour }
 import ./lattice { Cell, Heading, cell_count }
@@ -161,6 +161,28 @@ pub fn Hall.new(floor: Plan, take particles: List<Particle>) -> Hall {
 }
 
 pub fn Hall.energy(self) -> Int { energy_of(@particles) + @fixtures.energy() }
+
+// Whether a particle could come to the door in this cell, and ask to pass.
+spec fn can_be_asked(floor: Plan, site: Cell) -> Bool {
+  any heading: Heading {
+    lattice.neighbor(site, heading.reversed()) is some(from)
+      and floor.at(from) == :floor
+      and fixtures.door_ahead(floor, from, heading) is not none
+  }
+}
+
+// `site` is the cell of this demon's door. A bolt shuts even the door of one that would be asleep.
+pub fn Hall.duty_of(self, name: Name, site: Cell, hour: Hour) -> Duty {
+  // A door is said to be in use just if gas could come to it, and wouldn't find it bolted.
+  claim if @plan.at(site) is :door(_) {
+    (result is :working | :asleep)
+      == (can_be_asked(@plan, site) and @fixtures.demon(name).hours.has(hour))
+  }
+
+  keeper = @fixtures.demon(name)
+  if not keeper.hours.has(hour) { return :bolted }
+  if keeper.is_full() { :asleep } else { :working }
+}
 
 // One tick, in which the particles that share a cell collide, and then all of them move.
 pub fn Hall.step(edit self, hour: Hour, edit dice: Rng) {
