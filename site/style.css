@@ -102,7 +102,7 @@ aside p, dt { color: var(--muted-foreground); }
 /* Only the list scrolls, unless the window is too short for that. Its bar goes in the margin. */
 .roster { flex: 1; display: flex; flex-direction: column; min-height: 10rem; }
 .roster ul { display: grid; gap: 0.5rem; margin: 0 -1.25rem; padding: 0 0.5rem 0.25rem 1.25rem; overflow-y: auto; scrollbar-gutter: stable; scrollbar-width: thin; list-style: none; }
-.roster li { display: grid; grid-template-columns: 4.8rem minmax(0, 1fr) auto auto; align-items: center; gap: 0.2rem 0.3rem; margin: 0; padding-top: 0.4rem; border-top: 1px solid var(--line); }
+.roster li { display: grid; grid-template-columns: minmax(5.2rem, max-content) minmax(0, 1fr) auto auto; align-items: center; gap: 0.2rem 0.3rem; margin: 0; padding-top: 0.4rem; border-top: 1px solid var(--line); }
 .roster b { font-weight: 500; color: var(--keeper); }
 .roster select, .roster button { height: 1.7rem; min-height: 0; padding-block: 0; font-size: 0.85rem; }
 .roster [aria-pressed="true"] { color: var(--work); background: #f3c65922; }
@@ -111,8 +111,9 @@ aside p, dt { color: var(--muted-foreground); }
 .duty { display: flex; align-items: center; gap: 0.25rem; font-size: 0.85rem; color: var(--muted-foreground); }
 .timetable { grid-column: span 3; display: flex; align-items: center; gap: 0.2rem; }
 .timetable select { width: auto; min-width: 0; padding-inline: 0.4rem 1.3rem; background-position: right 0.62rem center, right 0.3rem center; }
-.asleep b, .bolted b { color: var(--muted-foreground); }
+.asleep b, .bolted b, .walled_off b { color: var(--muted-foreground); }
 .bolted .duty { font-weight: 600; color: var(--foreground); }
+.walled_off .duty { white-space: nowrap; color: var(--hot); }
 .full .wipe { color: var(--night); background: var(--work); }
 .tape { grid-column: span 2; display: grid; grid-template-columns: repeat(24, 1fr); gap: 2px; }
 .tape i { aspect-ratio: 1; border-radius: 1px; background: var(--line); }

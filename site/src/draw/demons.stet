@@ -1,5 +1,5 @@
 // The demons. Each walks round its tape as it writes, and falls asleep when it comes to the end.
-// Outside its hours it isn't there.
+// Outside its hours it isn't there, and nor is it while its door is walled off.
 import gpu
 import graphics { Fragment, RenderPass }
 import math { tau }
@@ -22,7 +22,7 @@ data Face { center: Vec2, gaze: Vec2, skin: Rgb, wakefulness: F32, mouth: F32 }
 pub fn draw(edit pass: RenderPass, shown: Hall, hour: Hour, moving: Motion, pixel_size: F32) {
   faces = shown.plan.doors().filter_map(((cell, door)) => {
     duty = shown.duty_of(door.keeper, cell, hour)
-    if duty == :bolted { return none }
+    if duty is :bolted | :walled_off { return none }
     (pose, is_asleep) = (moving.pose(door.keeper), duty == :asleep)
     own_time = moving.seconds + F32(Int(door.keeper)) * 0.37
     is_blinking = fract(own_time / 3) > 0.96

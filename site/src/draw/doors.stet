@@ -1,5 +1,6 @@
 // The doors. Each has two leaves, arrows that show its rule, and its keeper's tape in a ring.
-// One that's bolted has a bar and a padlock in place of the arrows.
+// One that's bolted has a bar and a padlock in place of the arrows, and one that's walled off has
+// bricks.
 import gpu
 import graphics { Fragment, RenderPass }
 import math { pi, tau }
@@ -43,6 +44,7 @@ pub fn draw(edit pass: RenderPass, shown: Hall, hour: Hour, moving: Motion, pixe
     match shown.duty_of(door.keeper, cell, hour) {
       :working => lines.extend(arrows(center, outward, keeper.rule))
       :bolted => lines.extend(bolt(center, outward) + padlock(center))
+      :walled_off => lines.extend(bricks(center))
       :asleep => {}
     }
 
@@ -143,6 +145,19 @@ fn padlock(center: Vec2) -> List<Stroke> {
   }
 
   outlined(shackle + body) + [keyhole]
+}
+
+// They lie level, whichever way the wall runs. Each is a stack of strokes, in the walls' own brass.
+fn bricks(center: Vec2) -> List<Stroke> {
+  middles = [vec2(-1, 0), vec2(0, 0), vec2(1, 0)]
+    + [F32(-0.58), 0.58].flat_map(y => [vec2(-0.5, y), vec2(0.5, y)])
+  mortar = middles.map(middle => Stroke.dot(center + middle, 0.62, black.opaque()))
+  mortar + middles.flat_map(middle => List.filled_by(5, k => Stroke {
+    from: center + middle + vec2(-0.35, F32(k) * 0.075 - 0.15),
+    to: center + middle + vec2(0.35, F32(k) * 0.075 - 0.15),
+    radius: 0.08,
+    color: colors.brass.opaque(),
+  }))
 }
 
 fn outlined(lines: [Stroke]) -> List<Stroke> {

@@ -21,9 +21,10 @@ pub view Roster() {
 }
 
 table icon_of(duty: Duty) -> icons.Drawing {
-  :working => icons.eye
-  :asleep  => icons.moon
-  :bolted  => icons.lock
+  :working    => icons.eye
+  :asleep     => icons.moon
+  :bolted     => icons.lock
+  :walled_off => icons.brick_wall
 }
 
 view Keeper(name: Name, site: Cell) {

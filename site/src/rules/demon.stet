@@ -45,6 +45,7 @@ pub table Duty | title: Str {
   working      | "Working"
   asleep       | "Asleep"
   bolted       | "Bolted"
+  walled_off   | "Walled off"
 }
 
 // What one square of a tape remembers.

@@ -179,6 +179,9 @@ pub fn Hall.duty_of(self, name: Name, site: Cell, hour: Hour) -> Duty {
       == (can_be_asked(@plan, site) and @fixtures.demon(name).hours.has(hour))
   }
 
+  claim (result == :walled_off) == every heading: Heading { not @plan.is_passage(site, heading) }
+
+  if not Heading.all.any(heading => @plan.is_passage(site, heading)) { return :walled_off }
   keeper = @fixtures.demon(name)
   if not keeper.hours.has(hour) { return :bolted }
   if keeper.is_full() { :asleep } else { :working }
