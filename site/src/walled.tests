@@ -1,9 +1,9 @@
-// Tests of doors that have been walled off, as the page shows them.
+// Tests of doors that walls have been built round, as the page shows them.
 import shading { Vec2, vec2 }
 import test_tabs { BrowserTab, css }
 import ./looking {
-  color_at, drag, is_brass, is_green, is_steel, let_pass, open_hall, open_touch_hall, press, run_to,
-  spot, take_picture, tape_colors,
+  color_at, drag, is_brass, is_green, is_ivory, is_steel, let_pass, open_hall, open_touch_hall,
+  press, run_to, spot, take_picture, tape_colors,
 }
 
 with test_tabs
@@ -62,4 +62,30 @@ test "a sleeping demon's door reads Walled off too, in words that fit a phone, a
   expect tab.count(squares) == 48
   tab.click("Wipe Maxwell's tape")
   expect tab.count(squares) == 0 and duties(tab)[0] == "Walled off"
+}
+
+test "after the gaps beside a door are mended or undone, it's drawn shut when nothing is in it" {
+  set_time_limit(16m)
+  tab = open_hall()
+  tab.click("Pause")
+  tab.click("Erase")
+  for column in [15, 19] { press(tab, spot(column, 11)) }
+  run_to(tab, "Day 1, 10:00")
+  tapes = tab.texts(css(".account, .books"))
+  if each(false, true) {
+    for _ in 0..2 { tab.click("Undo") }
+  } else {
+    tab.click("Wall")
+    drag(tab, spot(13, 11), spot(21, 11))
+  }
+
+  expect tab.count(css(".reading")) == 3 and tab.texts(css(".account, .books")) == tapes
+  for name in ["Maxwell", "Landauer"] { tab.type("{name}'s hours", "Never") }
+  run_to(tab, "Day 1, 18:00")
+  for name in ["Maxwell", "Landauer"] { tab.type("{name}'s hours", "Always") }
+  let_pass(tab, 1s)
+  take_picture(tab)
+  for door in [spot(17, 11), spot(17, 31)] {
+    expect [F32(-0.2), 0.2].all(x => is_ivory(color_at(tab, door + vec2(x, 0))))
+  }
 }
