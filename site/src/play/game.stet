@@ -39,6 +39,7 @@ pub type Game {
 }
   claim 0 <= @lasted <= @ticks and (@lasted == @ticks or @hall.fixtures.ice.is_gone())
   claim @verdict is none or @lasted >= banquet.due
+  claim @hall.has_free_doorways()
   // Only the clock brings a verdict, and nothing changes one.
   claim every method except [tick] { @verdict == old @verdict }
   claim every method { old @verdict is none or @verdict == old @verdict }

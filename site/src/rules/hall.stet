@@ -143,6 +143,15 @@ pub spec fn Hall.has_counted_heat_since(self, earlier: Hall) -> Bool {
   }
 }
 
+// No particle is stuck in a doorway that has floor beside it.
+pub spec fn Hall.has_free_doorways(self) -> Bool {
+  every one in @particles {
+    if @plan.traps(one.cell, one.heading) {
+      every heading: Heading { @plan.ahead(one.cell, heading) != :floor }
+    }
+  }
+}
+
 // No particle gets to ask at a bolted door.
 spec fn Hall.count_asking(self, particles: [Particle], name: Name, hour: Hour) -> Int {
   if not @fixtures.demon(name).hours.has(hour) { return 0 }

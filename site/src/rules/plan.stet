@@ -64,6 +64,14 @@ pub fn Plan.is_passage(self, cell: Cell, heading: Heading) -> Bool {
   @ahead(cell, heading) == :floor and @ahead(cell, heading.reversed()) == :floor
 }
 
+// Whether a particle would be stuck in a doorway. Nothing collides there, so it can only go on or
+// turn back.
+pub fn Plan.traps(self, cell: Cell, heading: Heading) -> Bool {
+  @at(cell) is :door(_)
+    and @ahead(cell, heading) != :floor
+    and @ahead(cell, heading.reversed()) != :floor
+}
+
 // Whether the wall at this cell lies along a heading, with both of the other ways through it clear.
 pub fn Plan.runs_along(self, cell: Cell, heading: Heading) -> Bool {
   not @is_passage(cell, heading)
