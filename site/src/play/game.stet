@@ -296,6 +296,7 @@ pub fn Game.build_walls(edit self, cells: [Cell]) {
     if @hall.plan.at(cell) == :floor { _ = @hall.build(cell, :wall) }
   }
 
+  @hall.free_doorways()
   @follow_new_walls()
 }
 
@@ -306,8 +307,10 @@ pub fn Game.tear_down(edit self, cells: [Cell]) {
   }
 
   doomed = cells.filter(cell => @hall.plan.at(cell) is :wall | :door(_))
+  if doomed.is_empty() { return }
   for cell in doomed { _ = @hall.build(cell, :floor) }
-  if not doomed.is_empty() { @follow_new_walls() }
+  @hall.free_doorways()
+  @follow_new_walls()
 }
 
 // Puts a door in the wall near a place, and gives it to the first demon who has none.
@@ -332,7 +335,8 @@ pub fn Game.return_to(edit self, earlier: Layout) -> Bool {
     identical(self, old self)
   }
 
-  // Only gas that's where a wall or a door comes back can be moved, or can stop it.
+  // Only gas that's where a wall or a door comes back, or would be stuck in a doorway, can be moved
+  // or can stop it.
   claim rebuilding.moves_only_gas_in_the_way(@hall, old @hall, earlier.plan)
   claim result or any one in old @hall.particles {
     rebuilding.is_in_the_way(one, old @hall.plan, earlier.plan)

@@ -1,6 +1,7 @@
 // Tests of where the gas goes when the player builds, erases or undoes.
 import ../rules/demon { Orders }
 import ../rules/lattice { Cell }
+import ../rules/particle { Particle }
 import ./drafting
 import ./game { Game }
 
@@ -34,4 +35,20 @@ test "gaps beside a door can be mended or undone at any tick, and its doorway th
     run(edit mended, 2)
     expect mended.hall.particles.all(one => one.cell != cell_at(17, 11))
   }
+}
+
+test "gas in a door that's walled in waits there, until the eraser opens any side of it" {
+  var played = Game.new(:divided, 1)
+  run(edit played, 40)
+  index = played.hall.particles.find_where(one => played.hall.plan.at(one.cell) is :door(_))
+    else panic("no gas is in a doorway")
+  was = played.hall.particles[index]
+  played.build_walls(lattice.ring(was.cell, 1))
+  expect played.hall.particles[index] == was
+
+  (gap, before) =
+    (lattice.neighbor(was.cell, was.heading.left()) else panic("it's inside"), copy played)
+  played.tear_down([gap])
+  expect played.hall.particles[index] == Particle { ..was, cell: gap }
+  expect played.hall.fixtures == before.hall.fixtures
 }

@@ -12,6 +12,7 @@ pub fn to_plan(standing: Hall, wanted: Plan) -> Hall? {
       and identical(rebuilt.fixtures, standing.fixtures)
       and rebuilt.opening_energy == standing.opening_energy
       and rebuilt.energy() == standing.energy()
+      and rebuilt.has_free_doorways()
       and moves_only_gas_in_the_way(rebuilt, standing, wanted)
   } else {
     any one in standing.particles { is_in_the_way(one, standing.plan, wanted) }
@@ -51,6 +52,7 @@ pub fn to_plan(standing: Hall, wanted: Plan) -> Hall? {
     if not next.build(cell, wanted.at(cell)) { return none }
   }
 
+  next.free_doorways()
   next
 }
 
@@ -59,14 +61,15 @@ pub spec fn is_in_the_way(one: Particle, floor: Plan, wanted: Plan) -> Bool {
   wanted.at(one.cell) != :floor and wanted.at(one.cell) != floor.at(one.cell)
 }
 
-// Each particle keeps its speed and its heading, and its place too unless it was in the way. One
-// that's moved ends on the floor, and never in a doorway.
+// Each particle keeps its speed and its heading, and its place too unless it was in the way or
+// would be stuck. One that's moved ends on the floor, and never in a doorway.
 pub spec fn moves_only_gas_in_the_way(now: Hall, earlier: Hall, wanted: Plan) -> Bool {
   now.particles.size == earlier.particles.size and every index, was in earlier.particles {
     one = now.particles[index]
     Particle { ..one, cell: was.cell } == was
       and (one.cell == was.cell
-        or (is_in_the_way(was, earlier.plan, wanted) and now.plan.at(one.cell) == :floor))
+        or ((is_in_the_way(was, earlier.plan, wanted) or wanted.traps(was.cell, was.heading))
+          and now.plan.at(one.cell) == :floor))
   }
 }
 

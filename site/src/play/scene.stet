@@ -126,6 +126,8 @@ pub fn Scene.plan(self) -> Plan {
 
 // Fills a plan with this scene's gas. It may be one that the player has changed.
 pub fn Scene.hall(self, floor: Plan, edit dice: Rng) -> Hall {
+  claim result.plan == floor and every one in result.particles { floor.at(one.cell) == :floor }
+
   Hall.new(floor, @design().scatter_gas(floor, edit dice))
 }
 

@@ -37,7 +37,7 @@ pub type Hall {
   claim every method except [wind_furnace, warm_ice, set_speed] { @energy() == old @energy() }
   claim every method except [build] { @plan == old @plan }
   // No gas gets past a wall or a door but by a hop, and nothing else takes a square of a tape.
-  claim every method except [step, move, build] {
+  claim every method except [step, move, build, free_doorways] {
     every index, was in old @particles { @particles[index].cell == was.cell }
   }
   claim every method except [step, move, wipe] {
@@ -313,6 +313,22 @@ pub fn Hall.build(edit self, cell: Cell, tile: Tile) -> Bool {
 
   @plan.set(cell, tile)
   true
+}
+
+// Puts each particle that's stuck in a doorway on the floor beside it, if there is any.
+pub fn Hall.free_doorways(edit self) {
+  claim @has_free_doorways()
+  claim identical(self, Hall { ..old self, particles: @particles })
+  claim every index, was in old @particles {
+    refuge = if @plan.traps(was.cell, was.heading) { @plan.floor_beside(was.cell) } else { none }
+    @particles[index] == Particle { ..was, cell: refuge else was.cell }
+  }
+
+  for edit one in @particles {
+    if @plan.traps(one.cell, one.heading) and @plan.floor_beside(one.cell) is some(refuge) {
+      one.cell = refuge
+    }
+  }
 }
 
 // Returns false if the furnace has too little work to pay for it.
