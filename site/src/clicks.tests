@@ -2,12 +2,11 @@
 import shading { vec2 }
 import test_tabs { BrowserTab, css, wait }
 import ./looking {
-  drag, let_pass, open_hall, open_touch_hall, place_of, point_at, press, room_count, run_to,
+  drag, let_pass, melt_swan, open_hall, open_touch_hall, place_of, point_at, press, room_count, run_to,
   saved_layout, slide, spot, touch,
 }
 import ./page/hand { Tool }
 import ./play/game { Game }
-import ./play/geometry
 import ./play/layout
 import ./play/scene { Scene }
 import ./rules/lattice
@@ -38,18 +37,6 @@ fn tap_twice(tab: BrowserTab, target: Str) {
 fn wall_count(tab: BrowserTab, setting: Scene) -> Int {
   floor = (saved_layout(tab, setting) else layout.own(setting)).plan
   lattice.cells_where(cell => floor.at(cell) == :wall).size
-}
-
-fn melt_swan(tab: BrowserTab, setting: Scene) {
-  tab.click("Candle")
-  tab.press("h")
-  tab.press("p")
-  point_at(tab, geometry.center_of(setting.swan))
-  tab.pointer_down()
-  let_pass(tab, 5s)
-  tab.pointer_up()
-  tab.press("p")
-  tab.press("h")
 }
 
 test "a double click on Cancel changes nothing, and one on Yes leaves the scene's own layout" {

@@ -57,6 +57,19 @@ pub fn run_to(tab: BrowserTab, reading: Str) {
   expect clock(tab) == reading
 }
 
+// Holds the candle on the swan of a game that's paused, and leaves it paused.
+pub fn melt_swan(tab: BrowserTab, setting: Scene) {
+  tab.click("Candle")
+  tab.press("h")
+  tab.press("p")
+  point_at(tab, geometry.center_of(setting.swan))
+  tab.pointer_down()
+  let_pass(tab, 5s)
+  tab.pointer_up()
+  tab.press("p")
+  tab.press("h")
+}
+
 pub fn set_shift(tab: BrowserTab, name: Str, from: Str, until: Str) {
   tab.type("{name}'s hours", "Daily")
   tab.type("{name} works from", from)

@@ -2,8 +2,8 @@
 import json
 import test_tabs { BrowserTab, css, open_blank_tab, open_tab, wait }
 import ./looking {
-  cell_at, clock, color_at, drag, is_brass, let_pass, open_hall, place_of, point_at, press,
-  room_count, run_to, saved_layout, set_shift, slide, spot, take_picture, touch,
+  cell_at, clock, color_at, drag, is_brass, let_pass, melt_swan, open_hall, place_of, point_at,
+  press, room_count, run_to, saved_layout, set_shift, slide, spot, take_picture, touch,
 }
 import ./play/layout
 import ./play/scene { Scene }
@@ -375,4 +375,20 @@ test "an undo works while the game runs, after gas has come into the gap" {
   expect has_own_layout(tab, :icehouse) and room_count(tab) == 3
   let_pass(tab, 3s)
   expect clock(tab) == "Day 1, 07:00" and tab.has_text(css(".books"), "2,400 particles")
+}
+
+test "a hollow in nine walls has gas after Carve another, and its undo is then refused" {
+  set_time_limit(8m)
+  tab = open_paused(:bare, "Wall")
+  for row in 3..=11 { drag(tab, spot(16, row), spot(4, row)) }
+  tab.click("Erase")
+  press(tab, spot(10, 7))
+  hollow = saved_layout(tab, :bare)
+  melt_swan(tab, :bare)
+  tab.click("Carve another")
+  shown = tab.texts(css("aside, .reading"))
+
+  tab.click("Undo")
+  expect tab.has_text(css(".toast"), "gas is sealed in where a wall would come back")
+  expect saved_layout(tab, :bare) == hollow and tab.texts(css("aside, .reading")) == shown
 }

@@ -52,3 +52,39 @@ test "gas in a door that's walled in waits there, until the eraser opens any sid
   expect played.hall.particles[index] == Particle { ..was, cell: gap }
   expect played.hall.fixtures == before.hall.fixtures
 }
+
+// Only the gas that was where walls now stand has moved, and each of those by one hop.
+fn expect_one_step_aside(played: Game, before: Game) {
+  expect played.hall.particles.size == 2400
+  expect before.hall.particles.count(one => played.hall.plan.at(one.cell) == :wall) > 40
+  for index, was in before.hall.particles {
+    now = played.hall.particles[index]
+    expect now == Particle { ..was, cell: now.cell }
+    expect lattice.hops_between(was.cell, now.cell) == Int(played.hall.plan.at(was.cell) == :wall)
+  }
+}
+
+test "the gas under a long wall steps aside, whichever way the wall is dragged" {
+  before = Game.new(:icehouse, 1)
+  (from, to) = each((1, 51), (51, 1))
+  var played = copy before
+  played.build_walls(drafting.line(cell_at(from, 37), cell_at(to, 37)))
+  expect_one_step_aside(played, before)
+  expect played.hall.particles.all(one => lattice.row_of(one.cell) != 37)
+}
+
+test "the gas under two walls that come back side by side steps aside" {
+  var played = Game.new(:icehouse, 1)
+  for row in [20, 21] {
+    played.build_walls(drafting.line(cell_at(51, row), cell_at(23, row)))
+  }
+
+  both = played.layout()
+  played.tear_down(
+    drafting.line(cell_at(51, 20), cell_at(23, 20)).flat_map(cell => lattice.disc(cell, 1))
+  )
+  run(edit played, 50)
+  before = copy played
+  expect played.return_to(both) and played.layout() == both
+  expect_one_step_aside(played, before)
+}
