@@ -7,6 +7,7 @@ import ../rules/furnace
 import ../rules/hall { Hall }
 import ../rules/hours { Hour }
 import ../rules/lattice { Cell, Heading, hops_between }
+import ../rules/particle { Particle }
 import ../rules/plan { Door, Plan, Tile }
 import ./banquet { Stars, Verdict }
 import ./drafting
@@ -292,6 +293,25 @@ pub fn Game.turn_door(edit self, name: Name) {
 
 // Walls go only on bare floor.
 pub fn Game.build_walls(edit self, cells: [Cell]) {
+  // Only gas that's under a new wall, or would be stuck in a doorway, is moved.
+  claim every index, was in old @hall.particles {
+    now = @hall.particles[index]
+    is_covered = cells.has(was.cell) and (old @hall.plan).at(was.cell) == :floor
+    Particle { ..now, cell: was.cell } == was
+      and (now.cell == was.cell or is_covered or @hall.plan.traps(was.cell, was.heading))
+  }
+
+  // If there's floor beside it that stays, it goes no farther than one hop.
+  claim every index, was in old @hall.particles {
+    has_room = any heading: Heading {
+      lattice.neighbor(was.cell, heading) is some(next)
+        and (old @hall.plan).at(next) == :floor
+        and not cells.has(next)
+    }
+
+    not has_room or hops_between(was.cell, @hall.particles[index].cell) <= 1
+  }
+
   for cell in cells {
     if @hall.plan.at(cell) == :floor { _ = @hall.build(cell, :wall) }
   }

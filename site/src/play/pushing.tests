@@ -1,9 +1,12 @@
 // Tests of where the gas goes when the player builds, erases or undoes.
+import random { Rng }
 import ../rules/demon { Orders }
-import ../rules/lattice { Cell }
+import ../rules/lattice { Cell, Heading }
 import ../rules/particle { Particle }
+import ../rules/plan { Plan }
 import ./drafting
 import ./game { Game }
+import ./layout { Layout }
 
 fn cell_at(column: Int, row: Int) -> Cell { row * lattice.columns + column }
 
@@ -87,4 +90,98 @@ test "the gas under two walls that come back side by side steps aside" {
   before = copy played
   expect played.return_to(both) and played.layout() == both
   expect_one_step_aside(played, before)
+}
+
+// ## A slow model
+
+// The cells that are first reached from this one, over the floor that there was, and are floor in
+// the plan that's wanted. There are none for gas that's sealed in.
+fn nearest_floor(from: Cell, floor: Plan, wanted: Plan) -> List<Cell> {
+  var reached: List<Cell> = [from], newest: List<Cell> = [from]
+  while not newest.is_empty() and newest.all(cell => wanted.at(cell) != :floor) {
+    beside = newest.flat_map(cell => Heading.all.filter_map(way => lattice.neighbor(cell, way)))
+    newest.clear()
+    for cell in beside {
+      if reached.has(cell) or (floor.at(cell) != :floor and wanted.at(cell) != :floor) { continue }
+      reached.push(cell)
+      newest.push(cell)
+    }
+  }
+
+  newest.filter(cell => wanted.at(cell) == :floor)
+}
+
+fn expect_least_moves(played: Game, before: Game, wanted: Plan) {
+  (floor, built) = (before.hall.plan, played.hall.plan)
+  for index, was in before.hall.particles {
+    now = played.hall.particles[index]
+    is_stuck = built.at(was.cell) is :door(_)
+      and [was.heading, was.heading.reversed()].all(way => built.ahead(was.cell, way) != :floor)
+    places = if wanted.at(was.cell) == :wall or (is_stuck and floor.at(was.cell) == :floor) {
+      nearest_floor(was.cell, floor, wanted)
+    } else if is_stuck {
+      Heading.all
+        .filter_map(way => lattice.neighbor(was.cell, way))
+        .filter(cell => built.at(cell) == :floor)
+    } else {
+      []
+    }
+
+    expect now == Particle { ..was, cell: now.cell }
+    if not places.is_empty() {
+      expect places.has(now.cell)
+    } else if wanted.at(was.cell) == :wall {
+      expect before.survey.room_of(was.cell)?.cells.has(now.cell) == true
+    } else {
+      expect now.cell == was.cell
+    }
+  }
+
+  expect played.hall.fixtures == before.hall.fixtures
+}
+
+// A line, the outline of a room or a solid block, near Maxwell's door.
+fn stroke(edit dice: Rng) -> List<Cell> {
+  from = cell_at(14 + dice.below(7), 8 + dice.below(7))
+  match dice.below(3) {
+    0 => drafting.line(from, cell_at(11 + dice.below(13), 8 + dice.below(7)))
+    1 => lattice.ring(from, 1 + dice.below(3))
+    else => lattice.disc(from, 1 + dice.below(4))
+  }
+}
+
+fn walled(floor: Plan, cells: [Cell]) -> Plan {
+  var wanted = copy floor
+  for cell in cells.filter(cell => floor.at(cell) == :floor) { wanted.set(cell, :wall) }
+  wanted
+}
+
+test "walls, the eraser and undos move just the gas that they must, to the nearest floor" (
+  seed: Int,
+) {
+  set_time_limit(4m)
+  var dice = random.new(seed), played = Game.new(:icehouse, seed), past = List<Layout>()
+  for _ in 0..8 {
+    (before, cells) = (copy played, stroke(edit dice))
+    if dice.below(5) < 2 and past.pop() is some(earlier) {
+      is_sealed_in = before.hall.particles.any(one => {
+        earlier.plan.at(one.cell) == :wall
+          and nearest_floor(one.cell, before.hall.plan, earlier.plan).is_empty()
+      })
+
+      expect played.return_to(earlier) == not is_sealed_in
+      if is_sealed_in { return }
+      expect_least_moves(played, before, earlier.plan)
+    } else if dice.below(2) == 0 {
+      past.push(played.layout())
+      played.build_walls(cells)
+      expect_least_moves(played, before, walled(before.hall.plan, cells))
+    } else {
+      past.push(played.layout())
+      played.tear_down(cells)
+      expect_least_moves(played, before, played.hall.plan)
+    }
+
+    run(edit played, dice.below(5))
+  }
 }

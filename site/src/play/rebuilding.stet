@@ -62,7 +62,7 @@ pub spec fn is_in_the_way(one: Particle, floor: Plan, wanted: Plan) -> Bool {
 }
 
 // Each particle keeps its speed and its heading, and its place too unless it was in the way or
-// would be stuck. One that's moved ends on the floor, and never in a doorway.
+// would be stuck. One that's moved ends on the floor, and just one hop away if there's floor there.
 pub spec fn moves_only_gas_in_the_way(now: Hall, earlier: Hall, wanted: Plan) -> Bool {
   now.particles.size == earlier.particles.size and every index, was in earlier.particles {
     one = now.particles[index]
@@ -70,6 +70,7 @@ pub spec fn moves_only_gas_in_the_way(now: Hall, earlier: Hall, wanted: Plan) ->
       and (one.cell == was.cell
         or ((is_in_the_way(was, earlier.plan, wanted) or wanted.traps(was.cell, was.heading))
           and now.plan.at(one.cell) == :floor))
+      and (wanted.floor_beside(was.cell) is none or lattice.hops_between(was.cell, one.cell) <= 1)
   }
 }
 
