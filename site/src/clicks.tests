@@ -2,8 +2,8 @@
 import shading { vec2 }
 import test_tabs { BrowserTab, css, wait }
 import ./looking {
-  drag, let_pass, melt_swan, open_hall, open_touch_hall, place_of, point_at, press, room_count, run_to,
-  saved_layout, slide, spot, touch,
+  drag, let_pass, melt_swan, open_hall, open_touch_hall, place_of, point_at, press, room_count,
+  run_to, saved_layout, slide, spot, touch,
 }
 import ./page/hand { Tool }
 import ./play/game { Game }

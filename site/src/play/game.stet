@@ -312,8 +312,23 @@ pub fn Game.build_walls(edit self, cells: [Cell]) {
     not has_room or hops_between(was.cell, @hall.particles[index].cell) <= 1
   }
 
+  wanted = @hall.plan.with_walls(cells)
+  @hall.make_way(wanted)
+  spec aside = @hall.particles
+
+  // Any gas that's still in the way is sealed in. It's driven ahead of the wall, which stops short.
   for cell in cells {
+    invariant every index, was in aside {
+      now = @hall.particles[index]
+      Particle { ..now, cell: was.cell } == was and (now == was or wanted.at(was.cell) == :wall)
+    }
+
     if @hall.plan.at(cell) == :floor { _ = @hall.build(cell, :wall) }
+  }
+
+  prove every index, was in old @hall.particles {
+    now = @hall.particles[index]
+    now == was or @hall.plan.at(now.cell) == :floor
   }
 
   @hall.free_doorways()
@@ -355,12 +370,8 @@ pub fn Game.return_to(edit self, earlier: Layout) -> Bool {
     identical(self, old self)
   }
 
-  // Only gas that's where a wall or a door comes back, or would be stuck in a doorway, can be moved
-  // or can stop it.
-  claim rebuilding.moves_only_gas_in_the_way(@hall, old @hall, earlier.plan)
-  claim result or any one in old @hall.particles {
-    rebuilding.is_in_the_way(one, old @hall.plan, earlier.plan)
-  }
+  claim @hall.has_only_made_way_since(old @hall, earlier.plan)
+  claim result or rebuilding.has_buried_gas(old @hall, earlier.plan)
 
   @hall = rebuilding.to_plan(@hall, earlier.plan) else return false
   for name in Name.all { @instruct(name, earlier.orders_for(name)) }

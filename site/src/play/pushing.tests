@@ -137,6 +137,11 @@ fn expect_least_moves(played: Game, before: Game, wanted: Plan) {
     }
   }
 
+  // A wall stops short only where gas is sealed in.
+  for cell in lattice.cells_where(cell => wanted.at(cell) == :wall and built.at(cell) != :wall) {
+    expect nearest_floor(cell, floor, wanted).is_empty()
+  }
+
   expect played.hall.fixtures == before.hall.fixtures
 }
 

@@ -1,7 +1,8 @@
 import random
 import ../rules/lattice { Heading }
 import ../rules/particle { Particle }
-import ../rules/plan { Door, Tile }
+import ../rules/plan { Door }
+import ./rooms
 
 const middle: Cell = 21 * lattice.columns + 26
 const doorway = Tile.door(Door { keeper: :kelvin, outside: :north_east })
@@ -93,4 +94,19 @@ test "it's refused just if some gas has no way to any floor that stays" (seed: I
   })
 
   expect to_plan(before, wanted)?.plan == if is_sealed_in { none } else { some(wanted) }
+}
+
+test "a door that comes back leaves gas that's passing through, whatever else is in its cell" {
+  var wanted = walled([middle - 1, middle + 1])
+  wanted.set(middle, doorway)
+  gas = [Heading.east, :north_east].map(heading => Particle { cell: middle, heading, speed: :fast })
+  after = rebuilt(Hall.new(Plan(), gas), wanted)
+  expect after.particles.map(one => lattice.hops_between(one.cell, middle)) == [1, 0]
+}
+
+test "gas isn't sent through a door that stands, even one that's to be turned" {
+  var floor = walled(lattice.ring(middle, 1)), wanted = walled(lattice.disc(middle, 1))
+  floor.set(middle + 1, doorway)
+  wanted.set(middle + 1, each(doorway, Tile.door(Door { keeper: :kelvin, outside: :south_west })))
+  expect to_plan(gas_on(floor, [middle]), wanted) is none
 }

@@ -37,7 +37,7 @@ pub type Hall {
   claim every method except [wind_furnace, warm_ice, set_speed] { @energy() == old @energy() }
   claim every method except [build] { @plan == old @plan }
   // No gas gets past a wall or a door but by a hop, and nothing else takes a square of a tape.
-  claim every method except [step, move, build, free_doorways] {
+  claim every method except [step, move, make_way, build, free_doorways] {
     every index, was in old @particles { @particles[index].cell == was.cell }
   }
   claim every method except [step, move, wipe] {
@@ -285,6 +285,60 @@ fn Hall.move(edit self, hour: Hour, edit dice: Rng) {
 }
 
 // ## What the player can do
+
+// Whether a plan has something solid where this particle is, or a door that it would be stuck in.
+pub spec fn is_in_the_way(one: Particle, wanted: Plan) -> Bool {
+  not wanted.at(one.cell).holds_gas() or wanted.traps(one.cell, one.heading)
+}
+
+// Each particle keeps its speed and its heading, and its place too unless it was in the way. One
+// that's moved ends on the floor, and just one hop away if there's floor there.
+pub spec fn Hall.has_only_made_way_since(self, earlier: Hall, wanted: Plan) -> Bool {
+  @particles.size == earlier.particles.size and every index, was in earlier.particles {
+    now = @particles[index]
+    Particle { ..now, cell: was.cell } == was
+      and (now.cell == was.cell or (is_in_the_way(was, wanted) and wanted.at(now.cell) == :floor))
+      and (wanted.floor_beside(was.cell) is none or lattice.hops_between(was.cell, now.cell) <= 1)
+  }
+}
+
+// Moves the gas that's in the way of a plan's new walls and doors to the nearest floor that stays.
+// It goes only over what's floor now, so gas that's sealed in stays where it is.
+pub fn Hall.make_way(edit self, wanted: Plan) {
+  proved require every cell: Cell { wanted.at(cell) != :floor or @plan.at(cell) == :floor }
+  claim identical(self, Hall { ..old self, particles: @particles })
+  claim @has_only_made_way_since(old self, wanted)
+  claim every one in @particles {
+    wanted.at(one.cell).holds_gas() or wanted.floor_beside(one.cell) is none
+  }
+
+  claim every index, was in old @particles {
+    if wanted.at(was.cell) == @plan.at(was.cell) { @particles[index] == was }
+  }
+
+  way_out = @plan.hops_from(lattice.cells_where(cell => wanted.at(cell) == :floor))
+  for edit one in @particles {
+    has_to_go = not wanted.at(one.cell).holds_gas()
+      or (@plan.at(one.cell) == :floor and wanted.traps(one.cell, one.heading))
+    if has_to_go and nearest_floor(wanted, way_out, one.cell) is some(refuge) { one.cell = refuge }
+  }
+}
+
+// `way_out` has each cell's hops from the floor, so each turn of the loop comes a hop nearer.
+fn nearest_floor(wanted: Plan, way_out: [Int?], from: Cell) -> Cell? {
+  claim if result is some(found) { wanted.at(found) == :floor }
+  claim if wanted.floor_beside(from) is some(found) { result == found }
+
+  var here = from
+  while wanted.floor_beside(here) is none {
+    (_, here) = try Heading.all
+      .filter_map(heading => lattice.neighbor(here, heading))
+      .filter_map(next => (try way_out[next], next))
+      .min()
+  }
+
+  wanted.floor_beside(here)
+}
 
 // Changes a cell, and returns whether it could. Gas that's in the way of something solid is pushed
 // to the floor next to it, so the last cell of a closed pocket can't be filled while it has any.

@@ -53,6 +53,20 @@ pub fn Plan.set(edit self, cell: Cell, tile: Tile) {
   @tiles[cell] = tile
 }
 
+// Walls go only on bare floor.
+pub fn Plan.with_walls(self, cells: [Cell]) -> Plan {
+  claim every cell: Cell {
+    result.at(cell) == if cells.has(cell) and @at(cell) == :floor { Tile.wall } else { @at(cell) }
+  }
+
+  var walled = copy self
+  for cell in cells {
+    if @at(cell) == :floor { walled.set(cell, :wall) }
+  }
+
+  walled
+}
+
 // What a particle would run into next.
 pub fn Plan.ahead(self, cell: Cell, heading: Heading) -> Tile {
   @at(lattice.neighbor(cell, heading) else return :frame)
@@ -136,4 +150,24 @@ pub fn Plan.floor_beside(self, cell: Cell) -> Cell? {
   }
 
   none
+}
+
+// For each cell, the fewest hops over the floor from any of `starts`, or none if there's no way.
+pub fn Plan.hops_from(self, starts: [Cell]) -> List<Int?> {
+  var hops = List<Int?>.filled(cell_count, none), queue = Deque<(Cell, Int)>()
+  for cell in starts {
+    hops[cell] = 0
+    queue.push_back((cell, 0))
+  }
+
+  while queue.pop_front() is some((cell, so_far)) {
+    for heading in Heading.all {
+      next = lattice.neighbor(cell, heading) else continue
+      if @at(next) != :floor or hops[next] is not none { continue }
+      hops[next] = so_far + 1
+      queue.push_back((next, so_far + 1))
+    }
+  }
+
+  hops
 }
