@@ -389,6 +389,7 @@ fn Game.follow_new_walls(edit self) {
 
   @survey.find_rooms(@hall.plan)
   for cell in 0..lattice.cell_count {
+    // Turning a door moves no gas. Without this step, the proof needs a long search.
     invariant @hall.particles == old @hall.particles
     invariant every other: Cell {
       (@hall.plan.at(other) == :floor) == ((old @hall.plan).at(other) == :floor)
