@@ -63,6 +63,13 @@ pub fn Fixtures.hop(edit self, floor: Plan, mover: Particle, hour: Hour, luck: L
     == if result.cell == mover.cell { mover.heading.reversed() } else { mover.heading }
   claim result.is_midway == (result.speed == :slow)
 
+  // A particle in a doorway that isn't stuck leaves it by this hop, or has floor ahead for the
+  // next.
+  claim if floor.at(mover.cell) is :door(_) {
+    floor.traps(mover.cell, mover.heading)
+      == (result.cell == mover.cell and floor.ahead(mover.cell, result.heading) != :floor)
+  }
+
   // Only the ice and the furnace trade heat with the gas, and only with what runs into them.
   spec struck = floor.ahead(mover.cell, mover.heading)
   claim (struck == :plinth or @ice == old @ice) and (struck == :furnace or @furnace == old @furnace)
