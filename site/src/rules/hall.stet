@@ -36,6 +36,10 @@ pub type Hall {
   }
   claim every method except [wind_furnace, warm_ice, set_speed] { @energy() == old @energy() }
   claim every method except [build] { @plan == old @plan }
+  // Only building can leave gas stuck in a doorway.
+  claim every method except [build] {
+    if (old self).has_free_doorways() { @has_free_doorways() }
+  }
   // No gas gets past a wall or a door but by a hop, and nothing else takes a square of a tape.
   claim every method except [step, move, make_way, build, free_doorways] {
     every index, was in old @particles { @particles[index].cell == was.cell }
