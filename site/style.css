@@ -55,7 +55,7 @@ canvas { position: absolute; width: 100%; height: 100%; border-radius: 0.5rem; c
 
 .cursor { width: 2cqw; aspect-ratio: 1; border: 2px solid white; border-radius: 50%; box-shadow: 0 0 0 2px var(--night); }
 .notice { position: absolute; top: 50%; left: 50%; translate: -50% -50%; padding: 1.25rem 1.75rem; border: 1px solid var(--line); border-radius: 0.75rem; text-align: center; background: #100e19ee; }
-.notices { position: absolute; inset: 4% 3% auto; display: grid; justify-items: center; gap: 0.4rem; pointer-events: none; }
+.notices { position: absolute; top: 4%; left: 50%; translate: -50% 0; width: max(94%, min(21rem, 94vw)); display: grid; justify-items: center; gap: 0.4rem; pointer-events: none; }
 .notices .notice { position: static; translate: none; display: flex; align-items: center; gap: 1rem; padding: 0.6rem 1rem; text-align: start; pointer-events: auto; }
 .notices p { margin: 0; font: 1.15rem var(--font-heading); }
 .notices small { display: block; font-size: 0.9rem; color: var(--foreground); }

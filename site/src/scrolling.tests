@@ -1,6 +1,6 @@
 // Tests that the hall, which takes every touch for a stroke, never keeps a player from scrolling.
 import test_tabs { BoundingBox, BrowserTab, css, open_blank_tab }
-import ./looking { open_touch_hall, room_count, saved_layout, slide, spot, touch }
+import ./looking { melt_swan, open_touch_hall, room_count, saved_layout, slide, spot, touch }
 
 with test_tabs
 
@@ -64,6 +64,15 @@ test "on a touch screen the whole hall shows, and swipes reach the last demon an
     tab.tap("Undo")
     tab.store(:local, "layout/icehouse", none)
   }
+}
+
+test "the swan's ending fits the smallest window, where it's wider than the hall" {
+  set_time_limit(8m)
+  tab = open_touch_hall(320, 320)
+  tab.press("p")
+  melt_swan(tab, :icehouse)
+  expect Screen { width: 320, height: 320 }.shows(tab.bounding_box(css(".ending")))
+  expect not tab.overflows_horizontally(css("html, .table, .ending"))
 }
 
 // These lie on both sides of each size at which the style sheet changes the page's layout.
