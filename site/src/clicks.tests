@@ -2,14 +2,12 @@
 import shading { vec2 }
 import test_tabs { BrowserTab, css, wait }
 import ./looking {
-  drag, let_pass, melt_swan, open_hall, open_touch_hall, place_of, point_at, press, room_count,
-  run_to, saved_layout, slide, spot, touch,
+  cell_at, drag, let_pass, melt_swan, open_hall, open_touch_hall, place_of, point_at, press,
+  room_count, run_to, saved_layout, slide, spot, touch, wall_count,
 }
 import ./page/hand { Tool }
 import ./play/game { Game }
 import ./play/layout
-import ./play/scene { Scene }
-import ./rules/lattice
 
 with test_tabs
 
@@ -31,12 +29,6 @@ fn tap_twice(tab: BrowserTab, target: Str) {
     box.y + box.height / 2.0 - page.y,
   )
   tab.finger_up()
-}
-
-// A scene that has nothing saved has its own layout.
-fn wall_count(tab: BrowserTab, setting: Scene) -> Int {
-  floor = (saved_layout(tab, setting) else layout.own(setting)).plan
-  lattice.cells_where(cell => floor.at(cell) == :wall).size
 }
 
 test "a double click on Cancel changes nothing, and one on Yes leaves the scene's own layout" {
@@ -199,4 +191,16 @@ test "a press counts if it's later or farther than a double click's, or follows 
   tab.click("Wall")
   for column in [30, 31] { press(tab, spot(column, 35)) }
   expect wall_count(tab, :icehouse) == 93
+}
+
+test "a key is never the second half of a double click" {
+  set_time_limit(8m)
+  tab = open_hall()
+  tab.click("Pause")
+  tab.type("Scene", "The bare hall")
+  tab.click("Wall")
+  tab.focus(css("canvas"))
+  for _ in 0..10 { tab.press("up") }
+  tab.press("space")
+  expect wall_count(tab, :bare) == 1 and saved_layout(tab, :bare)?.plan.at(cell_at(26, 11)) == :wall
 }

@@ -1,6 +1,7 @@
 // Tests of the banquet, as the page shows it.
 import test_tabs { BrowserTab, css, open_tab }
 import ./looking { clock, let_pass, open_hall, point_at, run_to, spot }
+import ./play/scene { Scene }
 
 with test_tabs
 
@@ -75,6 +76,23 @@ test "the untouched icehouse gets its verdict at the banquet, even when hurried,
   tab.click("Yes, start over")
   tab.reload()
   expect scenes(tab) == ["The icehouse ★☆☆", "Maxwell's box", "Rooms in rooms", "The bare hall"]
+}
+
+test "a star is saved and shown under the scene that earned it, and no other" {
+  set_time_limit(32m)
+  (setting, figures) = each(
+    (Scene.divided, "54% of the swan was left, for 11,040 work. Two stars needed 60% of the swan."),
+    (Scene.nested, "27% of the swan was left, for 8,064 work. Two stars needed 70% of the swan."),
+  )
+  tab = open_hall()
+  tab.type("Scene", setting.title)
+  tab.reload()
+  run_to(tab, "Day 3, 20:00")
+  expect verdict(tab) == ["★☆☆ One star at the banquet", figures]
+
+  tab.reload()
+  expect scenes(tab).filter(title => not starless.has(title)) == ["{setting.title} ★☆☆"]
+  expect tab.stored_keys(:local) == ["records", "scene", "stars/{setting.name}"]
 }
 
 test "with every demon on Never, the accounts stay blank, and one star is left by the evening" {

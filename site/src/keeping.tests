@@ -229,6 +229,19 @@ test "choosing a scene finds a layout that was saved while this tab was frozen" 
   expect tab.value("Maxwell's rule") == "pump"
 }
 
+test "choosing any scene finds the stars and the room that another tab saved for it, unheard" {
+  set_time_limit(8m)
+  tab = open_hall()
+  for (setting, rooms) in [(Scene.divided, 3), (:nested, 4), (:bare, 2), (:icehouse, 4)] {
+    var saved = layout.own(setting)
+    saved.plan = saved.plan.with_walls(lattice.ring(cell_at(5, 37), 3))
+    tab.store(:local, "layout/{setting.name}", json.encode(saved), is_heard: false)
+    tab.store(:local, "stars/{setting.name}", `{"stars":2}`, is_heard: false)
+    tab.type("Scene", setting.title)
+    expect tab.texts(css(".scenes option")).has("{setting.title} ★★☆") and room_count(tab) == rooms
+  }
+}
+
 test "a tab's change replaces a layout that it never heard of, even a change back" {
   tab = open_tab("/")
   tab.click(maxwell_wipes)

@@ -82,6 +82,12 @@ pub fn saved_layout(tab: BrowserTab, setting: Scene) -> Layout? {
   json.try_decode<Layout>(try tab.stored(:local, "layout/{setting.name}"))
 }
 
+// A scene that has nothing saved has its own layout.
+pub fn wall_count(tab: BrowserTab, setting: Scene) -> Int {
+  floor = (saved_layout(tab, setting) else layout.own(setting)).plan
+  lattice.cells_where(cell => floor.at(cell) == :wall).size
+}
+
 pub fn cell_at(column: Int, row: Int) -> Cell { row * lattice.columns + column }
 
 pub fn spot(column: Int, row: Int) -> Vec2 { geometry.center_of(cell_at(column, row)) }

@@ -64,6 +64,25 @@ test "a sleeping demon's door reads Walled off too, in words that fit a phone, a
   expect tab.count(squares) == 0 and duties(tab)[0] == "Walled off"
 }
 
+test "the furnace wipes the tape of a door that's walled off, and a reload leaves it walled off" {
+  set_time_limit(8m)
+  tab = open_hall()
+  for name in tab.texts(css(".roster b")) { tab.click("Wipe {name}'s tape whenever it's full") }
+  run_to(tab, "Day 1, 12:00")
+  expect duties(tab) == List.filled(5, "Asleep")
+
+  drag(tab, spot(17, 21), spot(28, 21))
+  tab.click("Wipe Maxwell's tape whenever it's full")
+  run_to(tab, "Day 1, 13:00")
+  expect duties(tab)[0] == "Walled off"
+  expect tab.count(css(".roster li:first-child .tape :is(.hot, .cold)")) == 0
+  expect tab.texts(css(".account"))[0].starts_with("48 squares used")
+  expect tab.texts(css(".spent")) == ["48 work spent"]
+
+  tab.reload()
+  expect duties(tab) == four_walled_off
+}
+
 test "after the gaps beside a door are mended or undone, it's drawn shut when nothing is in it" {
   set_time_limit(16m)
   tab = open_hall()

@@ -92,6 +92,34 @@ test "the gas under two walls that come back side by side steps aside" {
   expect_one_step_aside(played, before)
 }
 
+test "walls drive a closed room's gas ahead of them, into the one cell that they leave" {
+  var played = Game.new(:bare, 1)
+  played.build_walls(drafting.room(:bare, cell_at(10, 10), cell_at(12, 10)))
+  room = lattice.disc(cell_at(10, 10), 1)
+  expect played.hall.particles.count(one => room.has(one.cell)) == 10
+
+  for row in 9..=11 {
+    played.build_walls(drafting.line(cell_at(8, row), cell_at(12, row)))
+  }
+
+  expect room.filter(cell => played.hall.plan.at(cell) == :floor) == [cell_at(10, 11)]
+  expect played.hall.particles.count(one => one.cell == cell_at(10, 11)) == 10
+}
+
+// The gas is chaotic, so one particle that went elsewhere would change this figure.
+test "after a long wall, a gap and an undo, the icehouse's swan lasts just 3,064 ticks" {
+  set_time_limit(2m)
+  var played = Game.new(:icehouse, 1)
+  played.build_walls(drafting.line(cell_at(1, 37), cell_at(51, 37)))
+  whole = played.layout()
+  for column in 14..=20 { played.tear_down(lattice.disc(cell_at(column, 11), 1)) }
+  run(edit played, 50)
+  expect played.return_to(whole)
+
+  run(edit played, 3050)
+  expect played.lasted == 3064 and played.verdict is none
+}
+
 // ## A slow model
 
 // The cells that are first reached from this one, over the floor that there was, and are floor in
