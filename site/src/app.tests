@@ -8,6 +8,7 @@ import ./looking {
 }
 import ./page/wording
 import ./play/game { Game }
+import ./play/game_helpers { run }
 import ./play/geometry
 import ./play/scene { Scene }
 import ./rules/lattice
@@ -98,7 +99,7 @@ test "the page shows the same readings as a game that's played without it" {
 
   // The first tick comes at once, and 402 more in the 40.25 seconds after it.
   var twin = Game.new(:icehouse, 1)
-  for _ in 0..403 { twin.tick() }
+  run(edit twin, 403)
 
   (inside, fixtures) = (twin.hall, twin.hall.fixtures)
   expect tab.texts(css(".books p")) == [

@@ -2,11 +2,12 @@
 import shading { vec2 }
 import test_tabs { BrowserTab, css, wait }
 import ./looking {
-  cell_at, drag, let_pass, melt_swan, open_hall, open_touch_hall, place_of, point_at, press,
-  room_count, run_to, saved_layout, slide, spot, touch, wall_count,
+  let_pass, melt_swan, open_hall, open_touch_hall, place_of, point_at, press, room_count, run_to,
+  saved_layout, slide, spot, touch, wall_count,
 }
 import ./page/hand { Tool }
 import ./play/game { Game }
+import ./play/game_helpers { cell_at }
 import ./play/layout
 
 with test_tabs

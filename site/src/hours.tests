@@ -6,6 +6,7 @@ import ./looking {
   clock, color_at, is_green, is_red, is_steel, let_pass, open_hall, press, run_to, set_shift, spot,
   take_picture, tape_colors,
 }
+import ./play/game_helpers { cell_at }
 import ./play/layout
 import ./rules/lattice
 
@@ -139,7 +140,7 @@ test "hours outlast a reload, and make starting over ask" {
 test "a layout and a best time from before there were hours open whole, with Always" {
   set_time_limit(8m)
   var saved = layout.own(:icehouse)
-  for cell in lattice.ring(36 * lattice.columns + 8, 3) { saved.plan.set(cell, :wall) }
+  for cell in lattice.ring(cell_at(8, 36), 3) { saved.plan.set(cell, :wall) }
   plain = `,{"rule":"sort","wipes_when_full":true}`
   orders = `[{"rule":"vent","wipes_when_full":false}` + plain.repeat(7) + "]"
   tab = open_hall()

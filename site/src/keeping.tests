@@ -2,9 +2,10 @@
 import json
 import test_tabs { BrowserTab, css, open_tab, role, wait }
 import ./looking {
-  cell_at, clock, color_at, drag, is_brass, let_pass, open_hall, place_of, point_at, press,
-  room_count, run_to, saved_layout, spot, take_picture,
+  clock, color_at, drag, is_brass, let_pass, open_hall, place_of, point_at, press, room_count,
+  run_to, saved_layout, spot, take_picture,
 }
+import ./play/game_helpers { cell_at }
 import ./play/layout
 import ./play/scene { Scene }
 import ./rules/demon { Orders, Rule }

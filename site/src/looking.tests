@@ -3,6 +3,7 @@ import json
 import shading { Vec2, vec2 }
 import test_tabs { BrowserTab, TestColor, css, open_blank_tab, wait }
 import ./draw/doors
+import ./play/game_helpers { cell_at }
 import ./play/geometry
 import ./play/layout { Layout }
 import ./play/scene { Scene }
@@ -87,8 +88,6 @@ pub fn wall_count(tab: BrowserTab, setting: Scene) -> Int {
   floor = (saved_layout(tab, setting) else layout.own(setting)).plan
   lattice.cells_where(cell => floor.at(cell) == :wall).size
 }
-
-pub fn cell_at(column: Int, row: Int) -> Cell { row * lattice.columns + column }
 
 pub fn spot(column: Int, row: Int) -> Vec2 { geometry.center_of(cell_at(column, row)) }
 

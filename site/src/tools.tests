@@ -1,6 +1,7 @@
 // Tests of what each tool does to the hall, with a mouse.
 import test_tabs { css }
-import ./looking { cell_at, drag, open_hall, press, room_count, saved_layout, spot, wall_count }
+import ./looking { drag, open_hall, press, room_count, saved_layout, spot, wall_count }
+import ./play/game_helpers { cell_at }
 import ./rules/demon { Name }
 
 with test_tabs

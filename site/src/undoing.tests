@@ -2,9 +2,10 @@
 import json
 import test_tabs { BrowserTab, css, open_blank_tab, open_tab, wait }
 import ./looking {
-  cell_at, clock, color_at, drag, is_brass, let_pass, melt_swan, open_hall, place_of, point_at,
-  press, room_count, run_to, saved_layout, set_shift, slide, spot, take_picture, touch,
+  clock, color_at, drag, is_brass, let_pass, melt_swan, open_hall, place_of, point_at, press,
+  room_count, run_to, saved_layout, set_shift, slide, spot, take_picture, touch,
 }
+import ./play/game_helpers { cell_at }
 import ./play/layout
 import ./play/scene { Scene }
 import ./rules/demon { Rule }

@@ -1,12 +1,13 @@
 import ../play/game { Game }
+import ../play/game_helpers { cell_at, run }
 
 test "a wipe sends a spark for each square, from the door to the furnace" {
   var played = Game.new(:icehouse, 1), moving = Motion()
-  for _ in 0..20 { played.tick() }
+  run(edit played, 20)
   var wiped = copy played.hall
   squares = wiped.fixtures.demon(:maxwell).tape.size
   expect wiped.wipe(:maxwell)
-  (door_at, furnace_at) = (center_of(11 * 53 + 17), center_of(played.scene.furnace))
+  (door_at, furnace_at) = (center_of(cell_at(17, 11)), center_of(played.scene.furnace))
   moving.follow(wiped, 12, 0)
 
   moving.follow(wiped, 12, 0.004)

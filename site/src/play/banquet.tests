@@ -3,6 +3,7 @@ import ../rules/hours { Hours, Shift }
 import ../rules/lattice { Cell }
 import ./drafting
 import ./game { Game }
+import ./game_helpers { cell_at, run }
 import ./geometry
 
 test "each star needs just what the terms say" {
@@ -21,16 +22,12 @@ test "each star needs just what the terms say" {
   }
 }
 
-fn run_to(edit played: Game, ticks: Int) {
-  while played.ticks < ticks { played.tick() }
-}
-
 fn reading(ticks: Int) -> (Int, Text) { (sky.day_at(ticks), sky.clock_at(ticks)) }
 
 test "the untouched icehouse earns one star at Day 3, 20:00, and its swan lasts as it always did" {
   set_time_limit(2m)
   var played = Game.new(:icehouse, 1)
-  run_to(edit played, due - 1)
+  run(edit played, due - 1)
   expect played.verdict is none and reading(played.ticks) == (3, "19:30")
 
   verdict = Verdict { stars: 1, swan_left: 39, work_spent: 9408 }
@@ -53,7 +50,7 @@ test "a swan that goes first misses the banquet" {
   set_time_limit(2m)
   var played = Game.new(:bare, 1)
   expect played.stars_in_reach() == 3
-  run_to(edit played, due + 1)
+  run(edit played, due + 1)
   expect reading(played.lasted) == (1, "20:30")
   expect played.verdict is none and played.stars_in_reach() == 0
 }
@@ -64,11 +61,9 @@ test "with every demon on Never, only one star is within reach by the first even
     played.instruct(name, Orders { rule: :sort, wipes_when_full: true, hours: :not_at_all })
   }
 
-  run_to(edit played, 700)
+  run(edit played, 700)
   expect reading(played.ticks) == (1, "20:00") and played.stars_in_reach() == 1
 }
-
-fn cell_at(column: Int, row: Int) -> Cell { row * lattice.columns + column }
 
 // The icehouse, with nothing in it but a small room round the swan that has six doors.
 fn small_room() -> Game {
@@ -86,7 +81,7 @@ test "a small room with six doors earns two stars, and three once its demons res
   set_time_limit(4m)
   var built = small_room()
   var played = built.again(1)
-  run_to(edit played, due)
+  run(edit played, due)
   expect played.verdict == Verdict { stars: 2, swan_left: 100, work_spent: 11376 }
 
   hours = Hours.daily(Shift { from: 5, until: 20 })
@@ -97,7 +92,7 @@ test "a small room with six doors earns two stars, and three once its demons res
   var triumphs = 0
   for seed in 1..=4 {
     played = built.again(seed)
-    run_to(edit played, due)
+    run(edit played, due)
     if played.verdict?.stars == 3 { triumphs += 1 }
   }
 

@@ -1,13 +1,10 @@
 import ../rules/demon { Square, Way }
 import ../rules/hours { Hours, Shift }
 import ../rules/particle { Particle }
+import ./game_helpers { cell_at, run }
 
 const by_hand = Orders { rule: :sort, wipes_when_full: false }
 const by_furnace = Orders { rule: :sort, wipes_when_full: true }
-
-fn run(edit played: Game, ticks: Int) {
-  for _ in 0..ticks { played.tick() }
-}
 
 test "the icehouse keeps its swan through the first day, and its books balance" {
   var played = Game.new(:icehouse, 1)
@@ -114,8 +111,6 @@ test "when every tape is waiting, any of them may be wiped next" {
 
   expect chosen.size == 8
 }
-
-fn cell_at(column: Int, row: Int) -> Cell { row * lattice.columns + column }
 
 // Adds a door in a wall that runs from left to right, and tells which way up through it is.
 fn way_up_through_new_door(edit played: Game, cell: Cell) -> Way {

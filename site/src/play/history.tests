@@ -1,9 +1,8 @@
 import random
 import ../rules/demon { Name, Orders, Rule }
 import ../rules/lattice { Cell }
+import ./game_helpers { cell_at }
 import ./geometry
-
-fn cell_at(column: Int, row: Int) -> Cell { row * lattice.columns + column }
 
 // A game and its history, which are used as the page uses them.
 data Player { played: Game, past: History }

@@ -3,9 +3,8 @@ import ../rules/lattice { Heading }
 import ../rules/plan { Door, Tile }
 import ./drafting
 import ./game { Game }
+import ./game_helpers { cell_at }
 import ./geometry
-
-fn cell_at(column: Int, row: Int) -> Cell { row * lattice.columns + column }
 
 type Change = wall(Cell, Cell) | erase(Cell, Cell) | door(Cell) | turn(Name) | order(Name, Orders)
 

@@ -6,13 +6,8 @@ import ../rules/particle { Particle }
 import ../rules/plan { Plan }
 import ./drafting
 import ./game { Game }
+import ./game_helpers { cell_at, run }
 import ./layout { Layout }
-
-fn cell_at(column: Int, row: Int) -> Cell { row * lattice.columns + column }
-
-fn run(edit played: Game, ticks: Int) {
-  for _ in 0..ticks { played.tick() }
-}
 
 test "gaps beside a door can be mended or undone at any tick, and its doorway then empties" {
   set_time_limit(4m)
