@@ -5,7 +5,7 @@ import shading { Vec2 }
 import ../rules/demon { Name, Orders }
 import ../rules/fixtures { Fixtures }
 import ../rules/furnace
-import ../rules/hall { Hall }
+import ../rules/hall { Hall, IfSealedIn }
 import ../rules/hours { Hour }
 import ../rules/lattice { Cell, Heading, hops_between }
 import ../rules/particle { Particle }
@@ -14,7 +14,6 @@ import ./banquet { Stars, Verdict }
 import ./drafting
 import ./geometry
 import ./layout { Layout }
-import ./rebuilding
 import ./scene { Scene }
 import ./sky { Sky }
 import ./survey { Survey }
@@ -73,8 +72,9 @@ pub type Game {
   }
   // Nothing is built over the frame, the windows, the plinth or the furnace.
   claim every method { @hall.plan.has_permanent_tiles_of(old @hall.plan) }
-  // Only the eraser and an undo take a wall away, or take a door from its demon.
-  claim every method except [tear_down, return_to] {
+  // Only the eraser and an undo take a wall away, or take a door from its demon. `rebuild` is
+  // private, so each of its other callers still has to keep this.
+  claim every method except [tear_down, return_to, rebuild] {
     every cell: Cell { still_stands(@hall.plan.at(cell), (old @hall.plan).at(cell)) }
   }
   claim every method {

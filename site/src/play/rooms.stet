@@ -14,8 +14,8 @@ pub fn of_plan(floor: Plan) -> List<Room> {
   clearance = floor.hops_from(obstacles)
 
   var rooms = List<Room>(), is_found = List.filled(cell_count, false)
-  for first in lattice.cells_where(cell => floor.at(cell) == :floor) {
-    if is_found[first] { continue }
+  for first in 0..cell_count {
+    if is_found[first] or floor.at(first) != :floor { continue }
     hops = floor.hops_from([first])
     cells = lattice.cells_where(cell => hops[cell] is not none)
     for cell in cells { is_found[cell] = true }

@@ -6,8 +6,10 @@ import ./fixtures { Fixtures }
 import ./hours { Hour }
 import ./lattice { Cell, Heading, cell_count }
 import ./particle { Particle, Speed }
-import ./plan { Plan, Tile }
+import ./plan { Door, Plan, Tile }
 import ./temperature { luck_range }
+
+part hall/rebuilding
 
 // `opening_energy` is what the hall began with, and `gained` is all that has come in from outside
 // since, less all that has gone out.
@@ -35,13 +37,13 @@ pub type Hall {
     @opening_count == old @opening_count and @opening_energy == old @opening_energy
   }
   claim every method except [wind_furnace, warm_ice, set_speed] { @energy() == old @energy() }
-  claim every method except [build] { @plan == old @plan }
-  // Only building can leave gas stuck in a doorway.
-  claim every method except [build] {
+  claim every method except [rebuild, turn_door] { @plan == old @plan }
+  // Nothing leaves gas stuck in a doorway.
+  claim every method {
     if (old self).has_free_doorways() { @has_free_doorways() }
   }
   // No gas gets past a wall or a door but by a hop, and nothing else takes a square of a tape.
-  claim every method except [step, move, make_way, build, free_doorways] {
+  claim every method except [step, move, rebuild] {
     every index, was in old @particles { @particles[index].cell == was.cell }
   }
   claim every method except [step, move, wipe] {
@@ -144,15 +146,6 @@ pub spec fn Hall.has_counted_heat_since(self, earlier: Hall) -> Bool {
     @fixtures.demon(name).carried
       == earlier.fixtures.demon(name).carried
         + heat_carried_by(@plan, earlier.particles, @particles, @particles.size, name)
-  }
-}
-
-// No particle is stuck in a doorway that has floor beside it.
-pub spec fn Hall.has_free_doorways(self) -> Bool {
-  every one in @particles {
-    if @plan.traps(one.cell, one.heading) {
-      every heading: Heading { @plan.ahead(one.cell, heading) != :floor }
-    }
   }
 }
 
@@ -289,105 +282,7 @@ fn Hall.move(edit self, hour: Hour, edit dice: Rng) {
 }
 
 // ## What the player can do
-
-// Whether a plan has something solid where this particle is, or a door that it would be stuck in.
-pub spec fn is_in_the_way(one: Particle, wanted: Plan) -> Bool {
-  not wanted.at(one.cell).holds_gas() or wanted.traps(one.cell, one.heading)
-}
-
-// Each particle keeps its speed and its heading, and its place too unless it was in the way. One
-// that's moved ends on the floor, and just one hop away if there's floor there.
-pub spec fn Hall.has_only_made_way_since(self, earlier: Hall, wanted: Plan) -> Bool {
-  @particles.size == earlier.particles.size and every index, was in earlier.particles {
-    now = @particles[index]
-    Particle { ..now, cell: was.cell } == was
-      and (now.cell == was.cell or (is_in_the_way(was, wanted) and wanted.at(now.cell) == :floor))
-      and (wanted.floor_beside(was.cell) is none or lattice.hops_between(was.cell, now.cell) <= 1)
-  }
-}
-
-// Moves the gas that's in the way of a plan's new walls and doors to the nearest floor that stays.
-// It goes only over what's floor now, so gas that's sealed in stays where it is.
-pub fn Hall.make_way(edit self, wanted: Plan) {
-  proved require every cell: Cell { wanted.at(cell) != :floor or @plan.at(cell) == :floor }
-  claim identical(self, Hall { ..old self, particles: @particles })
-  claim @has_only_made_way_since(old self, wanted)
-  claim every one in @particles {
-    wanted.at(one.cell).holds_gas() or wanted.floor_beside(one.cell) is none
-  }
-
-  claim every index, was in old @particles {
-    if wanted.at(was.cell) == @plan.at(was.cell) { @particles[index] == was }
-  }
-
-  way_out = @plan.hops_from(lattice.cells_where(cell => wanted.at(cell) == :floor))
-  for edit one in @particles {
-    has_to_go = not wanted.at(one.cell).holds_gas()
-      or (@plan.at(one.cell) == :floor and wanted.traps(one.cell, one.heading))
-    if has_to_go and nearest_floor(wanted, way_out, one.cell) is some(refuge) { one.cell = refuge }
-  }
-}
-
-// `way_out` has each cell's hops from the floor, so each turn of the loop comes a hop nearer.
-fn nearest_floor(wanted: Plan, way_out: [Int?], from: Cell) -> Cell? {
-  claim if result is some(found) { wanted.at(found) == :floor }
-  claim if wanted.floor_beside(from) is some(found) { result == found }
-
-  var here = from
-  while wanted.floor_beside(here) is none {
-    (_, here) = try Heading.all
-      .filter_map(heading => lattice.neighbor(here, heading))
-      .filter_map(next => (try way_out[next], next))
-      .min()
-  }
-
-  wanted.floor_beside(here)
-}
-
-// Changes a cell, and returns whether it could. Gas that's in the way of something solid is pushed
-// to the floor next to it, so the last cell of a closed pocket can't be filled while it has any.
-pub fn Hall.build(edit self, cell: Cell, tile: Tile) -> Bool {
-  claim identical(@fixtures, old @fixtures)
-  claim if result { @plan.at(cell) == tile } else { identical(self, old self) }
-  claim result
-    == (tile.holds_gas()
-      or (old @plan).floor_beside(cell) is not none
-      or every one in old @particles { one.cell != cell })
-  claim if tile.holds_gas() { @particles == old @particles }
-  claim every other: Cell { other == cell or @plan.at(other) == (old @plan).at(other) }
-  claim every index, was in old @particles {
-    now = @particles[index]
-    Particle { ..now, cell: was.cell } == was
-      and (now.cell == was.cell
-        or (was.cell == cell and (old @plan).floor_beside(cell) == now.cell))
-  }
-
-  if not tile.holds_gas() and @particles.any(one => one.cell == cell) {
-    refuge = @plan.floor_beside(cell) else return false
-    for edit one in @particles {
-      if one.cell == cell { one.cell = refuge }
-    }
-  }
-
-  @plan.set(cell, tile)
-  true
-}
-
-// Puts each particle that's stuck in a doorway on the floor beside it, if there is any.
-pub fn Hall.free_doorways(edit self) {
-  claim @has_free_doorways()
-  claim identical(self, Hall { ..old self, particles: @particles })
-  claim every index, was in old @particles {
-    refuge = if @plan.traps(was.cell, was.heading) { @plan.floor_beside(was.cell) } else { none }
-    @particles[index] == Particle { ..was, cell: refuge else was.cell }
-  }
-
-  for edit one in @particles {
-    if @plan.traps(one.cell, one.heading) and @plan.floor_beside(one.cell) is some(refuge) {
-      one.cell = refuge
-    }
-  }
-}
+// Changes to the walls and doors are in hall/rebuilding.stet.
 
 // Returns false if the furnace has too little work to pay for it.
 pub fn Hall.wipe(edit self, name: Name) -> Bool {

@@ -15,8 +15,7 @@ fn hall_of(floor: Plan) -> Hall {
 fn nested_rooms(rule: demon.Rule?) -> Hall {
   var floor = Plan()
   for cell in lattice.ring(middle, 5) + lattice.ring(middle, 11) { floor.set(cell, :wall) }
-  var hall = hall_of(floor)
-  chosen = rule else return hall
+  chosen = rule else return hall_of(floor)
   for k, outside in Heading.all {
     var cell = middle
     for hop in 0..5 {
@@ -24,8 +23,12 @@ fn nested_rooms(rule: demon.Rule?) -> Hall {
         else panic("off the lattice")
     }
 
-    expect hall.build(cell, :door(plan.Door { keeper: Name.all[k], outside }))
-    hall.instruct(Name.all[k], Orders { rule: chosen, wipes_when_full: false })
+    floor.set(cell, :door(Door { keeper: Name.all[k], outside }))
+  }
+
+  var hall = hall_of(floor)
+  for name in Name.all[..6] {
+    hall.instruct(name, Orders { rule: chosen, wipes_when_full: false })
   }
 
   hall
@@ -70,7 +73,7 @@ test "particles that meet head on leave by another line" {
 // Gas that's crowded onto the middle and its six neighbors, one of which is a door.
 fn crowd(size: Int, edit dice: Rng) -> Hall {
   var floor = Plan()
-  floor.set(middle + 1, :door(plan.Door { keeper: :kelvin, outside: :east }))
+  floor.set(middle + 1, :door(Door { keeper: :kelvin, outside: :east }))
   cells = lattice.disc(middle, 1)
   Hall.new(floor, List.filled_by(size, _ => {
     speed = Speed.all[dice.below(2)]
@@ -148,12 +151,4 @@ test "doors cool a room while their tapes last, and the heat comes back once the
   expect Name.all[..6].all(name => hall.fixtures.demon(name).is_full())
   expect inner_degrees(hall) > 10
   expect (hall.energy(), hall.gained) == (hall.opening_energy, 0)
-}
-
-test "a wall pushes gas aside, but can't crush it" {
-  var hall = Hall.new(Plan(), [Particle { cell: middle, heading: :east, speed: :fast }])
-  expect hall.build(middle, :wall) and hall.particles[0].cell == middle + 1
-
-  for cell in lattice.ring(middle + 1, 1) { expect hall.build(cell, :wall) }
-  expect not hall.build(middle + 1, :wall)
 }

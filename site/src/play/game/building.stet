@@ -24,27 +24,7 @@ pub fn Game.build_walls(edit self, cells: [Cell]) {
     not has_room or hops_between(was.cell, @hall.particles[index].cell) <= 1
   }
 
-  wanted = @hall.plan.with_walls(cells)
-  @hall.make_way(wanted)
-  spec aside = @hall.particles
-
-  // Any gas that's still in the way is sealed in. It's driven ahead of the wall, which stops short.
-  for cell in cells {
-    invariant every index, was in aside {
-      now = @hall.particles[index]
-      Particle { ..now, cell: was.cell } == was and (now == was or wanted.at(was.cell) == :wall)
-    }
-
-    if @hall.plan.at(cell) == :floor { _ = @hall.build(cell, :wall) }
-  }
-
-  prove every index, was in old @hall.particles {
-    now = @hall.particles[index]
-    now == was or @hall.plan.at(now.cell) == :floor
-  }
-
-  @hall.free_doorways()
-  @follow_new_walls()
+  _ = @rebuild(@hall.plan.with_walls(cells), :drive_along(cells))
 }
 
 // Only walls and doors can be torn down.
@@ -55,9 +35,9 @@ pub fn Game.tear_down(edit self, cells: [Cell]) {
 
   doomed = cells.filter(cell => @hall.plan.at(cell) is :wall | :door(_))
   if doomed.is_empty() { return }
-  for cell in doomed { _ = @hall.build(cell, :floor) }
-  @hall.free_doorways()
-  @follow_new_walls()
+  var wanted = copy @hall.plan
+  for cell in doomed { wanted.set(cell, :floor) }
+  _ = @rebuild(wanted)
 }
 
 // Puts a door in the wall near a place, and gives it to the first demon who has none.
@@ -65,15 +45,18 @@ pub fn Game.add_door(edit self, at: Vec2) {
   claim if fails { identical(@hall, old @hall) }
 
   cell = drafting.door_site(@hall.plan, at) else fail DoorRefusal.no_wall
-  keeper = Name.all.first_where(name => not @keepers().has(name)) else fail DoorRefusal.no_demon
+  busy = @keepers()
+  keeper = Name.all.first_where(name => not busy.has(name)) else fail DoorRefusal.no_demon
   outside = @way_out(cell) else fail DoorRefusal.no_wall
-  _ = @hall.build(cell, :door(Door { keeper, outside }))
-  @follow_new_walls()
+  var wanted = copy @hall.plan
+  wanted.set(cell, :door(Door { keeper, outside }))
+  _ = @rebuild(wanted)
 }
 
+// This changes no floor and no room, so there's nothing to rebuild.
 pub fn Game.turn_door(edit self, name: Name) {
   (cell, door) = @hall.plan.doors().first_where(((_, door)) => door.keeper == name) else return
-  _ = @hall.build(cell, :door(Door { keeper: name, outside: door.outside.reversed() }))
+  @hall.turn_door(cell, door.outside.reversed())
 }
 
 // Goes back to a layout that this game's hall has had. Returns false if gas is sealed in where one
@@ -88,23 +71,40 @@ pub fn Game.return_to(edit self, earlier: Layout) -> Bool {
   }
 
   claim @hall.has_only_made_way_since(old @hall, earlier.plan)
-  claim result or rebuilding.has_buried_gas(old @hall, earlier.plan)
+  claim result or hall.has_buried_gas(old @hall, earlier.plan)
 
-  @hall = rebuilding.to_plan(@hall, earlier.plan) else return false
+  if not @rebuild(earlier.plan) { return false }
   for name in Name.all { @instruct(name, earlier.orders_for(name)) }
-  @follow_new_walls()
   true
 }
 
-// A door that now points along its wall would take both sides for its outside, so it's turned.
-fn Game.follow_new_walls(edit self) {
+// ## What those have in common
+
+// Every wall and door comes and goes through here. The hall moves its gas, the rooms are found
+// anew, and then the doors can be turned, since a door's way out goes by its rooms. Returns false,
+// and changes nothing, if a wall would bury gas that's sealed in. Only an undo can meet that.
+fn Game.rebuild(edit self, wanted: Plan, if_sealed_in: IfSealedIn = :refuse) -> Bool {
+  proved require if if_sealed_in is :drive_along(stroke) {
+    hall.adds_walls(wanted, @hall.plan, stroke)
+  }
+
+  proved require wanted.has_permanent_tiles_of(@hall.plan)
+  proved require if @hall.plan.gives_no_demon_two_doors() { wanted.gives_no_demon_two_doors() }
+
+  if not @hall.rebuild(wanted, if_sealed_in) { return false }
+  @survey.find_rooms(@hall.plan)
+  @turn_sideways_doors()
+  true
+}
+
+// A door that points along its wall would take both sides for its outside, so it's turned.
+fn Game.turn_sideways_doors(edit self) {
   claim @hall.plan.has_one_sided_doors() and @hall.particles == old @hall.particles
   claim if (old @hall.plan).has_one_sided_doors() { @hall.plan == old @hall.plan }
   claim every cell: Cell {
     (@hall.plan.at(cell) == :floor) == ((old @hall.plan).at(cell) == :floor)
   }
 
-  @survey.find_rooms(@hall.plan)
   for cell in 0..lattice.cell_count {
     // Turning a door moves no gas. Without this step, the proof needs a long search.
     invariant @hall.particles == old @hall.particles
@@ -120,7 +120,7 @@ fn Game.follow_new_walls(edit self) {
 
     :door(door) = @hall.plan.at(cell) else continue
     if @hall.plan.runs_along(cell, door.outside) and @way_out(cell) is some(outside) {
-      _ = @hall.build(cell, :door(Door { ..door, outside }))
+      @hall.turn_door(cell, outside)
     }
   }
 }

@@ -37,7 +37,7 @@ pub fn Game.restore(scene: Scene, saved: Layout, seed: Int) -> Game {
   var next = Game.on_layout(scene, saved, seed)
 
   // Only a layout that was written by hand can have a door that this turns.
-  next.follow_new_walls()
+  next.turn_sideways_doors()
   next
 }
 

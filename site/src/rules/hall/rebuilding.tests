@@ -1,10 +1,6 @@
 import random
-import ../rules/lattice { Heading }
-import ../rules/particle { Particle }
-import ../rules/plan { Door }
-import ./rooms
+import ../../play/rooms
 
-const middle: Cell = 21 * lattice.columns + 26
 const doorway = Tile.door(Door { keeper: :kelvin, outside: :north_east })
 
 fn walled(cells: [Cell]) -> Plan {
@@ -17,6 +13,12 @@ fn gas_on(floor: Plan, cells: [Cell], heading: Heading = :east) -> Hall {
   Hall.new(floor, cells.map(cell => Particle { cell, heading, speed: :fast }))
 }
 
+// It's none if it was refused.
+fn to_plan(standing: Hall, wanted: Plan) -> Hall? {
+  var hall = copy standing
+  if hall.rebuild(wanted, :refuse) { hall } else { none }
+}
+
 fn rebuilt(standing: Hall, wanted: Plan) -> Hall {
   to_plan(standing, wanted) else panic("it was refused")
 }
@@ -26,6 +28,16 @@ test "a thin wall pushes each particle to the floor beside it" {
   for index, one in rebuilt(gas_on(Plan(), wall), walled(wall)).particles {
     expect lattice.hops_between(one.cell, wall[index]) == 1
   }
+}
+
+test "a wall pushes gas aside, but can't crush it" {
+  var hall = gas_on(Plan(), [middle])
+  for stroke in [[middle][..], lattice.ring(middle + 1, 1), [middle + 1]] {
+    expect hall.rebuild(hall.plan.with_walls(stroke), :drive_along(stroke))
+    expect hall.particles[0].cell == middle + 1
+  }
+
+  expect hall.plan == walled(lattice.ring(middle + 1, 1))
 }
 
 test "a block that's full of gas comes back whole, even in a corner" {
