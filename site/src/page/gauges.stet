@@ -25,7 +25,7 @@ pub view Swan() {
         <dt>"Outdoors"</dt><dd>{wording.degrees(Sky.at(session.current.ticks).outdoors())}</dd>
       </div>
     </dl>
-    if session.record is some(ticks) {
+    if session.best_time is some(ticks) {
       <p class="record">"Your best here: {wording.time(ticks)}"</p>
     }
   </section>

@@ -1,71 +1,80 @@
-// What the browser keeps of the player's building and stars. Each scene has slots of its own, so
-// that one that's damaged, or one that another tab saves, takes no other with it.
+// All that the browser keeps: the scene that was last chosen, and each scene's layout, stars and
+// best time. A scene's layout and its stars have slots of their own, so that one that's damaged, or
+// one that another tab saves, takes no other with it.
+//
+// The keys are written out in full, so that `stet check` can tell if one of them is ever lost.
 import storage
 import ../play/banquet { Stars, Verdict }
 import ../play/layout { Layout }
-import ../play/records { Award }
+import ../play/records { Award, Records }
 import ../play/scene { Scene }
 
-live icehouse = storage.slot("layout/icehouse", layout.own(:icehouse))
-live divided = storage.slot("layout/divided", layout.own(:divided))
-live nested = storage.slot("layout/nested", layout.own(:nested))
-live bare = storage.slot("layout/bare", layout.own(:bare))
 live chosen = storage.slot("scene", Scene.icehouse)
+live times = storage.slot("records", Records())
 
-live icehouse_award = storage.slot("stars/icehouse", Award())
-live divided_award = storage.slot("stars/divided", Award())
-live nested_award = storage.slot("stars/nested", Award())
-live bare_award = storage.slot("stars/bare", Award())
+live icehouse_layout = storage.slot("layout/icehouse", layout.own(:icehouse))
+live divided_layout = storage.slot("layout/divided", layout.own(:divided))
+live nested_layout = storage.slot("layout/nested", layout.own(:nested))
+live bare_layout = storage.slot("layout/bare", layout.own(:bare))
 
-pub fn layout_of(setting: Scene) -> Layout {
-  match setting {
-    :icehouse => @icehouse.value
-    :divided => @divided.value
-    :nested => @nested.value
-    :bare => @bare.value
-  }
-}
-
-// A tab that was frozen hasn't heard what the others saved meanwhile.
-pub fn catch_up() {
-  @icehouse.read_again()
-  @divided.read_again()
-  @nested.read_again()
-  @bare.read_again()
-  @icehouse_award.read_again()
-  @divided_award.read_again()
-  @nested_award.read_again()
-  @bare_award.read_again()
-}
-
-pub fn save_layout(setting: Scene, built: Layout) {
-  match setting {
-    :icehouse => @icehouse.set(built)
-    :divided => @divided.set(built)
-    :nested => @nested.set(built)
-    :bare => @bare.set(built)
-  }
-}
-
-pub fn stars_of(setting: Scene) -> Stars {
-  match setting {
-    :icehouse => @icehouse_award.value.stars
-    :divided => @divided_award.value.stars
-    :nested => @nested_award.value.stars
-    :bare => @bare_award.value.stars
-  }
-}
-
-// This changes the newest saved value, so it can't undo stars that this tab hasn't heard of.
-pub fn enter_verdict(setting: Scene, verdict: Verdict) {
-  match setting {
-    :icehouse => @icehouse_award.change(it => it.enter(verdict))
-    :divided => @divided_award.change(it => it.enter(verdict))
-    :nested => @nested_award.change(it => it.enter(verdict))
-    :bare => @bare_award.change(it => it.enter(verdict))
-  }
-}
+live icehouse_stars = storage.slot("stars/icehouse", Award())
+live divided_stars = storage.slot("stars/divided", Award())
+live nested_stars = storage.slot("stars/nested", Award())
+live bare_stars = storage.slot("stars/bare", Award())
 
 pub fn last_scene() -> Scene { @chosen.value }
 
 pub fn save_scene(setting: Scene) { @chosen.set(setting) }
+
+pub fn layout_of(setting: Scene) -> Layout { look_up(setting, (built, _) => built) }
+
+pub fn save_layout(setting: Scene, built: Layout) { send(setting, :save(built)) }
+
+pub fn stars_of(setting: Scene) -> Stars { look_up(setting, (_, best) => best.stars) }
+
+pub fn best_time_of(setting: Scene) -> Int? { @times.value.best(setting) }
+
+// These two change the newest saved value, so they can't undo a best that this tab hasn't heard of.
+pub fn enter_verdict(setting: Scene, verdict: Verdict) { send(setting, :enter(verdict)) }
+
+pub fn enter_time(setting: Scene, lasted: Int) { @times.change(it => it.enter(setting, lasted)) }
+
+// A tab that was frozen hasn't heard what layouts and stars the others saved meanwhile.
+pub fn catch_up() {
+  for setting in Scene.all { send(setting, :read_again) }
+}
+
+// ## Finding a scene's slots
+// Stet lets no slot be returned, or put in a list. So one match finds them to read, and one to
+// write.
+
+fn look_up<R: Owned>(setting: Scene, pick: fn(Layout, Award) -> R) -> R {
+  match setting {
+    :icehouse => pick(@icehouse_layout.value, @icehouse_stars.value)
+    :divided => pick(@divided_layout.value, @divided_stars.value)
+    :nested => pick(@nested_layout.value, @nested_stars.value)
+    :bare => pick(@bare_layout.value, @bare_stars.value)
+  }
+}
+
+type Request = save(read Layout) | enter(Verdict) | read_again
+
+fn send(setting: Scene, request: Request) {
+  match setting {
+    :icehouse => carry_out(request, @icehouse_layout, @icehouse_stars)
+    :divided => carry_out(request, @divided_layout, @divided_stars)
+    :nested => carry_out(request, @nested_layout, @nested_stars)
+    :bare => carry_out(request, @bare_layout, @bare_stars)
+  }
+}
+
+fn carry_out(request: Request, layout_slot: storage.slot<Layout>, stars_slot: storage.slot<Award>) {
+  match request {
+    :save(built) => layout_slot.set(built)
+    :enter(verdict) => stars_slot.change(it => it.enter(verdict))
+    :read_again => {
+      layout_slot.read_again()
+      stars_slot.read_again()
+    }
+  }
+}

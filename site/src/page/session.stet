@@ -1,13 +1,11 @@
 // The game that's being played, and the clock that drives it. It's kept apart from the picture, so
 // that it outlasts a GPU that's lost.
 import shading { Vec2 }
-import storage
 import widgets/dialog
 import widgets/toasts
 import ../play/game { Game, ticks_per_second }
 import ../play/history { History }
 import ../play/layout { Layout }
-import ../play/records { Records }
 import ../play/scene { Scene }
 import ../rules/demon { Name, Orders }
 import ../rules/lattice { Cell }
@@ -31,9 +29,7 @@ var dismissed_in: Int? = none
 
 pub live announced = if @dismissed_in == @game_number { none } else { @current.verdict }
 
-live saved = storage.slot("records", Records())
-
-pub live record = @saved.value.best(@current.scene)
+pub live best_time = kept.best_time_of(@current.scene)
 
 pub fn choose(scene: Scene) {
   kept.save_scene(scene)
@@ -78,12 +74,11 @@ pub fn try_again() {
 }
 
 // If another tab's save should undo this one's, the condition turns true again and mends it.
-task keep_record {
-  run while @current.earned() > (@record else 0)
+task keep_best_time {
+  run while @current.earned() > (@best_time else 0)
   restart on @current.scene, @current.earned()
 
-  (played, lasted) = (@current.scene, @current.earned())
-  @saved.change(it => it.enter(played, lasted))
+  kept.enter_time(@current.scene, @current.earned())
 }
 
 // This mends a lost save in the same way.
