@@ -91,7 +91,7 @@ aside p, dt { color: var(--muted-foreground); }
 
 .figures { display: grid; grid-template-columns: repeat(3, 1fr); }
 .figures dd { margin: 0; font-size: 1.7rem; font-weight: 600; line-height: 1.2; }
-.record { margin: 0.25rem 0 0; font-size: 0.85rem; }
+.best-time { margin: 0.25rem 0 0; font-size: 0.85rem; }
 .gauge { display: flex; justify-content: space-between; height: 0.6rem; overflow: hidden; border-radius: 0.3rem; background: var(--line); }
 .gauge div { background: currentColor; }
 .books { padding-top: 0.5rem; margin-top: -1rem; border-top: 1px solid var(--line); font-size: 0.75rem; }

@@ -335,12 +335,12 @@ test "pressing a door wipes its tape, and builds nothing" {
   expect tab.count(szilards_squares) == 0
 }
 
-test "a swan in the bare hall melts to a puddle, and the record outlasts a reload" {
+test "a swan in the bare hall melts to a puddle, and its best time outlasts a reload" {
   set_time_limit(8m)
   tab = open_hall()
   tab.type("Scene", "The bare hall")
   expect tab.is_visible("Draw a room round the swan, and then put doors in its wall.")
-  expect tab.count(css(".record, .ending")) == 0
+  expect tab.count(css(".best-time, .ending")) == 0
 
   var twin = Game.new(:bare, 2)
   while not twin.is_over() { twin.tick() }
@@ -363,7 +363,7 @@ test "a swan in the bare hall melts to a puddle, and the record outlasts a reloa
   expect tab.is_visible("Your best here: {wording.time(twin.lasted)}")
   expect tab.stored(:local, "records") == "\{\"ticks\":\{\"bare\":{twin.lasted}}}"
   tab.type("Scene", "The icehouse")
-  expect tab.count(css(".record")) == 0
+  expect tab.count(css(".best-time")) == 0
 }
 
 // Holds the candle on the swan until it's gone, on the first morning, and returns when that was.
@@ -386,16 +386,16 @@ test "a worse time leaves the best as it was, and a better one replaces only its
   tab.store(:local, "records", `{"ticks":{"icehouse":1500,"bare":25}}`)
   tab.click("Hurry")
   _ = melt_swan(tab, spot(17, 21))
-  expect tab.texts(css(".record")) == ["Your best here: Day 2, 12:00"]
+  expect tab.texts(css(".best-time")) == ["Your best here: Day 2, 12:00"]
 
   tab.type("Scene", "The bare hall")
-  expect tab.texts(css(".record")) == ["Your best here: Day 1, 06:30"]
+  expect tab.texts(css(".best-time")) == ["Your best here: Day 1, 06:30"]
   ended = melt_swan(tab, spot(22, 21))
-  expect tab.texts(css(".record")) == ["Your best here: {ended}"]
+  expect tab.texts(css(".best-time")) == ["Your best here: {ended}"]
 
   tab.reload()
   tab.type("Scene", "The icehouse")
-  expect tab.texts(css(".record")) == ["Your best here: Day 2, 12:00"]
+  expect tab.texts(css(".best-time")) == ["Your best here: Day 2, 12:00"]
 }
 
 test "starting over brings back the scene's own walls" {
@@ -566,5 +566,5 @@ test "a key that's held does just what a tap of it does" {
 test "a saved time is shown, however large it is" {
   tab = open_tab("/")
   tab.store(:local, "records", `{"ticks":{"icehouse":9223372036854775807}}`)
-  expect tab.texts(css(".record")) == ["Your best here: Day 7686143364045647, 18:00"]
+  expect tab.texts(css(".best-time")) == ["Your best here: Day 7686143364045647, 18:00"]
 }

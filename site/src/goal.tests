@@ -150,5 +150,5 @@ test "saved stars that are unreadable or impossible count as none, and nothing e
   tab.reload()
   expect scenes(tab) == ["The icehouse", "Maxwell's box", "Rooms in rooms", "The bare hall ★★☆"]
   expect tab.value("Maxwell's hours") == "not_at_all"
-  expect tab.texts(css(".record")) == ["Your best here: Day 4, 14:30"]
+  expect tab.texts(css(".best-time")) == ["Your best here: Day 4, 14:30"]
 }

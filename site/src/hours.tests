@@ -150,7 +150,7 @@ test "a layout and a best time from before there were hours open whole, with Alw
   expect tab.count(css(".reading")) == 4 and tab.value("Maxwell's rule") == "vent"
   expect tab.count(css(".roster [aria-pressed=true]")) == 4
   expect tab.texts(css(".roster b")).all(name => tab.value("{name}'s hours") == "always")
-  expect tab.texts(css(".record")) == ["Your best here: Day 4, 14:30"]
+  expect tab.texts(css(".best-time")) == ["Your best here: Day 4, 14:30"]
 }
 
 test "the bare hall keeps a door's hours, and opens with its own layout if they're impossible" {

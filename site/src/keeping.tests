@@ -14,7 +14,7 @@ import ./rules/plan { Door, Tile }
 
 with test_tabs
 
-fn best(tab: BrowserTab) -> List<Text> { tab.texts(css(".record")) }
+fn best(tab: BrowserTab) -> List<Text> { tab.texts(css(".best-time")) }
 
 test "a standing swan sets a best time, which a shorter game leaves as it was" {
   set_time_limit(8m)

@@ -100,12 +100,12 @@ test "an undo leaves the clock, the swan and the best time as they are" {
   tab = open_paused(:bare, "Wall")
   drag(tab, spot(8, 0), spot(8, 42))
   run_to(tab, "Day 1, 09:00")
-  figures = tab.texts(css("dd, .record, .books"))
+  figures = tab.texts(css("dd, .best-time, .books"))
   expect room_count(tab) == 2 and figures.has("Your best here: Day 1, 09:00")
 
   tab.click("Undo")
   expect room_count(tab) == 1 and has_own_layout(tab, :bare)
-  expect clock(tab) == "Day 1, 09:00" and tab.texts(css("dd, .record, .books")) == figures
+  expect clock(tab) == "Day 1, 09:00" and tab.texts(css("dd, .best-time, .books")) == figures
 }
 
 test "changes outlast Carve another, but not a reload" {

@@ -26,7 +26,7 @@ pub view Swan() {
       </div>
     </dl>
     if session.best_time is some(ticks) {
-      <p class="record">"Your best here: {wording.time(ticks)}"</p>
+      <p class="best-time">"Your best here: {wording.time(ticks)}"</p>
     }
   </section>
 }

@@ -46,7 +46,7 @@ pub view Announcement(verdict: Verdict) {
     <div>
       <p>
         <span class="stars" aria-hidden="true">{wording.stars(verdict.stars)}</span>" "
-        {wording.award(verdict.stars)}
+        {wording.headline(verdict.stars)}
       </p>
       <small>
         "{wording.figures(verdict)} {wording.next_star(session.current.scene, verdict.stars)}"

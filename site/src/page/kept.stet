@@ -6,21 +6,23 @@
 import storage
 import ../play/banquet { Stars, Verdict }
 import ../play/layout { Layout }
-import ../play/records { Award, Records }
+import ../play/bests { BestStars, BestTimes }
 import ../play/scene { Scene }
 
 live chosen = storage.slot("scene", Scene.icehouse)
-live times = storage.slot("records", Records())
+
+// The best times of all four scenes share one slot.
+live times = storage.slot("records", BestTimes())
 
 live icehouse_layout = storage.slot("layout/icehouse", layout.own(:icehouse))
 live divided_layout = storage.slot("layout/divided", layout.own(:divided))
 live nested_layout = storage.slot("layout/nested", layout.own(:nested))
 live bare_layout = storage.slot("layout/bare", layout.own(:bare))
 
-live icehouse_stars = storage.slot("stars/icehouse", Award())
-live divided_stars = storage.slot("stars/divided", Award())
-live nested_stars = storage.slot("stars/nested", Award())
-live bare_stars = storage.slot("stars/bare", Award())
+live icehouse_stars = storage.slot("stars/icehouse", BestStars())
+live divided_stars = storage.slot("stars/divided", BestStars())
+live nested_stars = storage.slot("stars/nested", BestStars())
+live bare_stars = storage.slot("stars/bare", BestStars())
 
 pub fn last_scene() -> Scene { @chosen.value }
 
@@ -48,7 +50,7 @@ pub fn catch_up() {
 // Stet lets no slot be returned, or put in a list. So one match finds them to read, and one to
 // write.
 
-fn look_up<R: Owned>(setting: Scene, pick: fn(Layout, Award) -> R) -> R {
+fn look_up<R: Owned>(setting: Scene, pick: fn(Layout, BestStars) -> R) -> R {
   match setting {
     :icehouse => pick(@icehouse_layout.value, @icehouse_stars.value)
     :divided => pick(@divided_layout.value, @divided_stars.value)
@@ -68,7 +70,11 @@ fn send(setting: Scene, request: Request) {
   }
 }
 
-fn carry_out(request: Request, layout_slot: storage.slot<Layout>, stars_slot: storage.slot<Award>) {
+fn carry_out(
+  request: Request,
+  layout_slot: storage.slot<Layout>,
+  stars_slot: storage.slot<BestStars>,
+) {
   match request {
     :save(built) => layout_slot.set(built)
     :enter(verdict) => stars_slot.change(it => it.enter(verdict))

@@ -32,7 +32,7 @@ pub fn scene(setting: Scene, earned: Stars) -> Text {
   if earned == 0 { setting.title } else { "{setting.title} {stars(earned)}" }
 }
 
-pub table award(count: Stars) -> Str {
+pub table headline(count: Stars) -> Str {
   0 => "No star at the banquet"
   1 => "One star at the banquet"
   2 => "Two stars at the banquet"
@@ -58,6 +58,6 @@ expect account(1505, 0) == "1,505 squares used · 0 heat out"
 expect account(1, -1200) == "1 square used · −1,200 heat out"
 expect [-1200, 5].map(signed) == ["− 1,200", "+ 5"]
 expect time(1500) == "Day 2, 12:00"
-expect (stars(2), award(2)) == ("★★☆", "Two stars at the banquet")
+expect (stars(2), headline(2)) == ("★★☆", "Two stars at the banquet")
 expect next_star(:divided, 1) == "Two stars needed 60% of the swan."
 expect next_star(:divided, 2) == "Three stars needed at most 7,500 work."

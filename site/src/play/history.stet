@@ -63,6 +63,8 @@ pub fn History.take_back(edit self, edit played: Game) -> Bool {
 
   var earlier = played.layout()
   if not @steps.undo(edit earlier) or played.return_to(earlier) { return true }
+
+  // `undo` has already taken this step off the list. It's put back, to be tried again next time.
   @steps.record(earlier)
   false
 }
