@@ -15,7 +15,7 @@ import ./page/toolbar
 import ./play/game { Game }
 
 // Watching, choosing a scene and carving another swan save no layout.
-claim never uses kept.save_layout except [session.change_layout, session.start_over]
+claim never uses kept.save_layout except [session.change_and_save, session.start_over]
 
 // Every undo goes through the hand, which knows whether a stroke is being made.
 claim never uses Game.return_to except [hand.undo]
