@@ -1,12 +1,12 @@
 import shading { Vec2, vec2 }
 import test_tabs { BrowserTab, becomes_true, css, open_blank_tab, open_tab, wait }
 import ./draw/gas
-import ./looking {
-  color_at, drag, floor_color, is_blue, is_brass, is_gold, is_green, is_ice, is_ivory, is_red,
-  is_spark, let_pass, open_hall, pixels_to, place_of, point_at, press, spot, take_picture,
-  tape_colors,
-}
 import ./page/wording
+import ./page_helpers {
+  accounts, best_time, clock, color_at, drag, floor_color, is_blue, is_brass, is_gold, is_green,
+  is_ice, is_ivory, is_red, is_spark, keepers, let_pass, melt_swan, open_hall, pixels_to, place_of,
+  point_at, press, room_count, spot, take_picture, tape_colors,
+}
 import ./play/game { Game }
 import ./play/game_helpers { run }
 import ./play/geometry
@@ -112,10 +112,10 @@ test "the page shows the same readings as a game that's played without it" {
     == ["{fixtures.furnace.work} work", "{fixtures.furnace.heat} heat"]
   expect tab.texts(css(".reading"))
     == twin.survey.readings().map(reading => wording.room_temperature(reading.degrees))
-  expect tab.texts(css("time")) == ["Day 1, 14:00"]
+  expect clock(tab) == "Day 1, 14:00"
 
   expect tab.texts(css(".spent")) == ["{fixtures.furnace.spent.with_commas()} work spent"]
-  expect tab.texts(css(".account")) == twin.keepers().map(name => {
+  expect accounts(tab) == twin.keepers().map(name => {
     keeper = fixtures.demon(name)
     "{keeper.decisions} squares used · {keeper.carried} heat out"
   })
@@ -144,17 +144,17 @@ test "time can be paused and hurried, and goes on after the GPU is lost" {
   tab = open_hall()
   tab.click("Pause")
   let_pass(tab, 6s)
-  expect tab.texts(css("time")) == ["Day 1, 06:00"]
+  expect clock(tab) == "Day 1, 06:00"
 
   tab.click("Pause")
   tab.click("Hurry")
   let_pass(tab, 5s)
-  expect tab.texts(css("time")) == ["Day 1, 10:00"]
+  expect clock(tab) == "Day 1, 10:00"
 
   tab.click("Hurry")
   tab.lose_gpu(1s)
   let_pass(tab, 5s)
-  expect tab.texts(css("time")) == ["Day 1, 10:30"]
+  expect clock(tab) == "Day 1, 10:30"
 }
 
 test "a full tape puts its demon to sleep, and wiping it turns 48 work into heat" {
@@ -213,7 +213,7 @@ test "a demon whose door is erased comes back asleep, with the same 48 squares" 
   tab.click(when_full)
   tab.click("Erase")
   press(tab, spot(17, 11))
-  expect not tab.texts(css(".roster b")).has("Maxwell")
+  expect not keepers(tab).has("Maxwell")
   tab.click("Pause")
   let_pass(tab, 6s)
   tab.click("Pause")
@@ -286,16 +286,16 @@ test "a drag sketches a room and then builds it, and the eraser opens it again" 
   tab.pointer_down()
   point_at(tab, spot(35, 35))
   take_picture(tab)
-  expect is_ivory(color_at(tab, spot(27, 35))) and tab.count(css(".reading")) == 3
+  expect is_ivory(color_at(tab, spot(27, 35))) and room_count(tab) == 3
 
   tab.pointer_up()
   tab.click("Erase")
   take_picture(tab)
-  expect is_brass(color_at(tab, spot(27, 35))) and tab.count(css(".reading")) == 4
+  expect is_brass(color_at(tab, spot(27, 35))) and room_count(tab) == 4
 
   drag(tab, spot(31, 35), spot(24, 35))
   take_picture(tab)
-  expect not is_brass(color_at(tab, spot(27, 35))) and tab.count(css(".reading")) == 3
+  expect not is_brass(color_at(tab, spot(27, 35))) and room_count(tab) == 3
 }
 
 test "a wall across the hall takes doors, until the demons run out" {
@@ -304,14 +304,14 @@ test "a wall across the hall takes doors, until the demons run out" {
   tab.click("Pause")
   tab.click("Wall")
   drag(tab, spot(0, 38), spot(52, 38))
-  expect tab.count(css(".reading")) == 4
+  expect room_count(tab) == 4
 
   tab.click("Door")
   expect tab.is_visible("Press a wall to put a door in it. Press a door to wipe its tape.")
   press(tab, spot(4, 4))
   expect tab.is_visible("A door needs a wall with floor on both sides, away from other doors.")
   for column in [25, 29, 33] { press(tab, spot(column, 38)) }
-  expect tab.texts(css(".roster b"))[5..] == ["Boltzmann", "Loschmidt", "Kelvin"]
+  expect keepers(tab)[5..] == ["Boltzmann", "Loschmidt", "Kelvin"]
   press(tab, spot(37, 38))
   expect tab.is_visible("All eight demons have doors. Erase one to free its demon.")
   expect tab.is_visible("8 of 8 have doors")
@@ -327,7 +327,7 @@ test "pressing a door wipes its tape, and builds nothing" {
   press(tab, spot(18, 11))
   expect written > 5 and tab.count(maxwells_squares) == 0
   expect tab.is_visible("2,400 particles · {written} squares wiped")
-  expect tab.count(css(".reading")) == 3
+  expect room_count(tab) == 3
 
   szilards_squares = css(".roster li:nth-child(2) .tape :is(.hot, .cold)")
   expect tab.count(szilards_squares) > 5
@@ -366,16 +366,9 @@ test "a swan in the bare hall melts to a puddle, and its best time outlasts a re
   expect tab.count(css(".best-time")) == 0
 }
 
-// Holds the candle on the swan until it's gone, on the first morning, and returns when that was.
-fn melt_swan(tab: BrowserTab, swan: Vec2) -> Text {
-  tab.click("Candle")
-  point_at(tab, swan)
-  tab.pointer_down()
-  let_pass(tab, 5s)
-  tab.pointer_up()
-  ending = tab.texts(css(".ending p")).join("")
-  expect ending.starts_with("The swan lasted until Day 1, 09:")
-  ending.replace("The swan lasted until ", "").replace(".", "")
+fn time_of_ending(tab: BrowserTab) -> Text {
+  words = tab.texts(css(".ending p")).join("")
+  (words.strip_prefix("The swan lasted until ") else panic("the swan hasn't gone")).replace(".", "")
 }
 
 test "a worse time leaves the best as it was, and a better one replaces only its own scene's" {
@@ -384,28 +377,30 @@ test "a worse time leaves the best as it was, and a better one replaces only its
 
   // These come as another tab's would.
   tab.store(:local, "records", `{"ticks":{"icehouse":1500,"bare":25}}`)
-  tab.click("Hurry")
-  _ = melt_swan(tab, spot(17, 21))
-  expect tab.texts(css(".best-time")) == ["Your best here: Day 2, 12:00"]
+  melt_swan(tab, :icehouse)
+  expect time_of_ending(tab).starts_with("Day 1, 09:")
+  expect best_time(tab) == ["Your best here: Day 2, 12:00"]
 
   tab.type("Scene", "The bare hall")
-  expect tab.texts(css(".best-time")) == ["Your best here: Day 1, 06:30"]
-  ended = melt_swan(tab, spot(22, 21))
-  expect tab.texts(css(".best-time")) == ["Your best here: {ended}"]
+  expect best_time(tab) == ["Your best here: Day 1, 06:30"]
+  melt_swan(tab, :bare)
+  ended = time_of_ending(tab)
+  expect ended.starts_with("Day 1, 09:")
+  expect best_time(tab) == ["Your best here: {ended}"]
 
   tab.reload()
   tab.type("Scene", "The icehouse")
-  expect tab.texts(css(".best-time")) == ["Your best here: Day 2, 12:00"]
+  expect best_time(tab) == ["Your best here: Day 2, 12:00"]
 }
 
 test "starting over brings back the scene's own walls" {
   set_time_limit(8m)
   tab = open_hall()
   press(tab, spot(31, 35))
-  expect tab.count(css(".reading")) == 4
+  expect room_count(tab) == 4
   tab.click("Start over")
   tab.click("Yes, start over")
-  expect tab.count(css(".reading")) == 3
+  expect room_count(tab) == 3
 }
 
 test "the page fits a phone" {
@@ -422,7 +417,7 @@ test "nothing scrolls sideways on a phone, with eight demons on daily hours and 
   tab.store(:local, "stars/nested", `{"stars":3}`)
   tab.visit("/")
   tab.type("Scene", "Maxwell's box")
-  for name in tab.texts(css(".roster b")) { tab.type("{name}'s hours", "Daily") }
+  for name in keepers(tab) { tab.type("{name}'s hours", "Daily") }
   for part in ["html", "aside", ".table", ".banquet", ".roster ul", ".timetable"] {
     expect not tab.overflows_horizontally(css(part))
   }
@@ -566,5 +561,5 @@ test "a key that's held does just what a tap of it does" {
 test "a saved time is shown, however large it is" {
   tab = open_tab("/")
   tab.store(:local, "records", `{"ticks":{"icehouse":9223372036854775807}}`)
-  expect tab.texts(css(".best-time")) == ["Your best here: Day 7686143364045647, 18:00"]
+  expect best_time(tab) == ["Your best here: Day 7686143364045647, 18:00"]
 }

@@ -1,11 +1,11 @@
 // Tests of double clicks and double taps on what lies over the hall.
 import shading { vec2 }
 import test_tabs { BrowserTab, css, wait }
-import ./looking {
-  let_pass, melt_swan, open_hall, open_touch_hall, place_of, point_at, press, room_count, run_to,
-  saved_layout, slide, spot, touch, wall_count,
-}
 import ./page/hand { Tool }
+import ./page_helpers {
+  let_pass, melt_swan, open_hall, open_paused, open_touch_hall, place_of, point_at, press,
+  room_count, run_to, saved_layout, slide, spot, touch, wall_count,
+}
 import ./play/game { Game }
 import ./play/game_helpers { cell_at }
 import ./play/layout
@@ -196,10 +196,7 @@ test "a press counts if it's later or farther than a double click's, or follows 
 
 test "a key is never the second half of a double click" {
   set_time_limit(8m)
-  tab = open_hall()
-  tab.click("Pause")
-  tab.type("Scene", "The bare hall")
-  tab.click("Wall")
+  tab = open_paused(:bare, "Wall")
   tab.focus(css("canvas"))
   for _ in 0..10 { tab.press("up") }
   tab.press("space")

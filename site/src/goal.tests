@@ -1,15 +1,13 @@
 // Tests of the banquet, as the page shows it.
 import test_tabs { BrowserTab, css, open_tab }
-import ./looking { clock, let_pass, open_hall, point_at, run_to, spot }
+import ./page_helpers {
+  accounts, best_time, clock, keepers, let_pass, melt_swan, open_hall, run_to, scenes, verdict,
+}
 import ./play/scene { Scene }
 
 with test_tabs
 
 fn standings(tab: BrowserTab) -> List<Text> { tab.texts(css(".banquet small")) }
-
-fn verdict(tab: BrowserTab) -> List<Text> { tab.texts(css(".verdict :is(p, small)")) }
-
-fn scenes(tab: BrowserTab) -> List<Text> { tab.texts(css(".scenes option")) }
 
 const starless: List<Text> = ["The icehouse", "Maxwell's box", "Rooms in rooms", "The bare hall"]
 
@@ -52,12 +50,8 @@ test "the untouched icehouse gets its verdict at the banquet, even when hurried,
   run_to(tab, "Day 3, 21:00")
   spent = tab.texts(css(".spent"))[0]
   expect spent.ends_with("work spent (9,408 by then)") and not spent.starts_with("9,408")
-  tab.click("Candle")
-  point_at(tab, spot(17, 21))
-  tab.pointer_down()
   tab.press("p")
-  let_pass(tab, 8s)
-  tab.pointer_up()
+  melt_swan(tab, :icehouse)
   expect tab.count(css(".ending")) == 1 and tab.count(css(".ending small")) == 0
   expect verdict(tab) == one_star and standings(tab) == ["earned", "missed", "missed"]
 
@@ -98,11 +92,11 @@ test "a star is saved and shown under the scene that earned it, and no other" {
 test "with every demon on Never, the accounts stay blank, and one star is left by the evening" {
   set_time_limit(16m)
   tab = open_hall()
-  for name in tab.texts(css(".roster b")) { tab.type("{name}'s hours", "Never") }
+  for name in keepers(tab) { tab.type("{name}'s hours", "Never") }
   tab.reload()
   run_to(tab, "Day 1, 20:00")
   expect standings(tab) == ["within reach", "out of reach", "out of reach"]
-  expect tab.texts(css(".account")) == List.filled(5, "0 squares used · 0 heat out")
+  expect accounts(tab) == List.filled(5, "0 squares used · 0 heat out")
   expect tab.texts(css(".spent")) == ["0 work spent"]
     and tab.count(css(".tape :is(.hot, .cold)")) == 0
 }
@@ -150,5 +144,5 @@ test "saved stars that are unreadable or impossible count as none, and nothing e
   tab.reload()
   expect scenes(tab) == ["The icehouse", "Maxwell's box", "Rooms in rooms", "The bare hall ★★☆"]
   expect tab.value("Maxwell's hours") == "not_at_all"
-  expect tab.texts(css(".best-time")) == ["Your best here: Day 4, 14:30"]
+  expect best_time(tab) == ["Your best here: Day 4, 14:30"]
 }

@@ -1,7 +1,7 @@
 // Tests of the ways to work in the hall, other than with one mouse.
 import test_tabs { BrowserTab, css, wait }
-import ./looking { open_hall, place_of, point_at, slide, spot, touch }
 import ./page/hand { Tool }
+import ./page_helpers { keepers, open_hall, place_of, point_at, room_count, slide, spot, touch }
 
 with test_tabs
 
@@ -13,7 +13,7 @@ test "a second finger doesn't drag the eraser through the walls between the two"
   touch(tab, spot(3, 21), 1)
   touch(tab, spot(31, 21), 2)
   slide(tab, spot(3, 23), 1)
-  expect tab.count(css(".reading")) == 3
+  expect room_count(tab) == 3
 }
 
 // Every tool does something on this stroke, which ends on the hot room's wall.
@@ -115,12 +115,12 @@ test "a player with only a keyboard can put the swan in a room, and give that a 
 
   press_often(tab, "left", 4)
   tab.press("space")
-  expect tab.count(css(".reading")) == 2
+  expect room_count(tab) == 2
 
   tab.press("3")
   press_often(tab, "up", 9)
   tab.press("space")
-  expect tab.texts(css(".roster b")) == ["Maxwell"]
+  expect keepers(tab) == ["Maxwell"]
 }
 
 test "the keyboard does what the mouse would, with every tool" {
@@ -150,7 +150,7 @@ test "Space builds nothing until an arrow shows the cursor, which stays in the h
   tab = open_hall()
   tab.type("Scene", "The bare hall")
   tab.press_in(css("canvas"), "space")
-  expect tab.count(css(".cursor")) == 0 and tab.count(css(".reading")) == 1
+  expect tab.count(css(".cursor")) == 0 and room_count(tab) == 1
 
   press_often(tab, "down", 23)
   tab.press("left")

@@ -2,19 +2,15 @@
 import json
 import shading { vec2 }
 import test_tabs { BrowserTab, css, open_tab }
-import ./looking {
-  clock, color_at, is_green, is_red, is_steel, let_pass, open_hall, press, run_to, set_shift, spot,
-  take_picture, tape_colors,
+import ./page_helpers {
+  accounts, best_time, clock, color_at, duties, is_green, is_red, is_steel, keepers, let_pass,
+  open_hall, press, room_count, run_to, set_shift, spot, take_picture, tape_colors,
 }
 import ./play/game_helpers { cell_at }
 import ./play/layout
 import ./rules/lattice
 
 with test_tabs
-
-fn duties(tab: BrowserTab) -> List<Text> { tab.texts(css(".duty")) }
-
-fn accounts(tab: BrowserTab) -> List<Text> { tab.texts(css(".account")) }
 
 fn shift(tab: BrowserTab, name: Str) -> List<Text> {
   ["{name}'s hours", "{name} works from", "{name} works until"].map(list => tab.value(list))
@@ -147,10 +143,10 @@ test "a layout and a best time from before there were hours open whole, with Alw
   tab.store(:local, "layout/icehouse", "\{\"plan\":{json.encode(saved.plan)},\"orders\":{orders}}")
   tab.store(:local, "records", `{"ticks":{"icehouse":4025}}`)
   tab.reload()
-  expect tab.count(css(".reading")) == 4 and tab.value("Maxwell's rule") == "vent"
+  expect room_count(tab) == 4 and tab.value("Maxwell's rule") == "vent"
   expect tab.count(css(".roster [aria-pressed=true]")) == 4
-  expect tab.texts(css(".roster b")).all(name => tab.value("{name}'s hours") == "always")
-  expect tab.texts(css(".best-time")) == ["Your best here: Day 4, 14:30"]
+  expect keepers(tab).all(name => tab.value("{name}'s hours") == "always")
+  expect best_time(tab) == ["Your best here: Day 4, 14:30"]
 }
 
 test "the bare hall keeps a door's hours, and opens with its own layout if they're impossible" {
@@ -167,5 +163,5 @@ test "the bare hall keeps a door's hours, and opens with its own layout if they'
   text = tab.stored(:local, "layout/bare") else panic("nothing was saved")
   tab.store(:local, "layout/bare", text.replace(`"from":22`, `"from":25`))
   tab.reload()
-  expect tab.is_visible("0 of 8 have doors") and tab.count(css(".reading")) == 1
+  expect tab.is_visible("0 of 8 have doors") and room_count(tab) == 1
 }

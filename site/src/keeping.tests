@@ -1,9 +1,9 @@
 // Tests of what the browser keeps: the best times, and what the player has built.
 import json
 import test_tabs { BrowserTab, css, open_tab, role, wait }
-import ./looking {
-  clock, color_at, drag, is_brass, let_pass, open_hall, place_of, point_at, press, room_count,
-  run_to, saved_layout, spot, take_picture,
+import ./page_helpers {
+  best_time, clock, color_at, drag, is_brass, keepers, melt_swan, open_hall, place_of, point_at,
+  press, room_count, run_to, saved_layout, scenes, spot, take_picture,
 }
 import ./play/game_helpers { cell_at }
 import ./play/layout
@@ -14,27 +14,25 @@ import ./rules/plan { Door, Tile }
 
 with test_tabs
 
-fn best(tab: BrowserTab) -> List<Text> { tab.texts(css(".best-time")) }
-
 test "a standing swan sets a best time, which a shorter game leaves as it was" {
   set_time_limit(8m)
   tab = open_hall()
   run_to(tab, "Day 1, 12:00")
   tab.click("Start over")
-  expect clock(tab) == "Day 1, 06:00" and best(tab) == ["Your best here: Day 1, 12:00"]
+  expect clock(tab) == "Day 1, 06:00" and best_time(tab) == ["Your best here: Day 1, 12:00"]
 
   run_to(tab, "Day 1, 09:00")
   tab.reload()
-  expect best(tab) == ["Your best here: Day 1, 12:00"]
+  expect best_time(tab) == ["Your best here: Day 1, 12:00"]
 
   run_to(tab, "Day 1, 14:00")
   tab.reload()
-  expect best(tab) == ["Your best here: Day 1, 14:00"]
+  expect best_time(tab) == ["Your best here: Day 1, 14:00"]
 
   tab.click("Pause")
   tab.type("Scene", "The bare hall")
   wait(3s)
-  expect best(tab).is_empty() and tab.stored(:local, "records") == `{"ticks":{"icehouse":400}}`
+  expect best_time(tab).is_empty() and tab.stored(:local, "records") == `{"ticks":{"icehouse":400}}`
 }
 
 test "there's no best until the clock moves on, and then it follows each reading" {
@@ -44,7 +42,8 @@ test "there's no best until the clock moves on, and then it follows each reading
   for _ in 0..24 {
     wait(250ms)
     reading = clock(tab)
-    expect best(tab) == if reading == "Day 1, 06:00" { [] } else { ["Your best here: {reading}"] }
+    expect best_time(tab)
+      == if reading == "Day 1, 06:00" { [] } else { ["Your best here: {reading}"] }
   }
 
   expect clock(tab) == "Day 1, 07:00"
@@ -98,7 +97,7 @@ fn build_in_bare_hall(tab: BrowserTab) {
 
 fn expect_built_bare_hall(tab: BrowserTab) {
   expect tab.value("Scene") == "bare" and room_count(tab) == 2
-  expect tab.texts(css(".roster b")) == ["Maxwell"] and tab.value("Maxwell's rule") == "sort"
+  expect keepers(tab) == ["Maxwell"] and tab.value("Maxwell's rule") == "sort"
 }
 
 test "each scene's building outlasts a reload, and a look at another scene" {
@@ -143,12 +142,7 @@ test "erasing is saved as it goes, even after the swan has gone, and keeps the d
   set_time_limit(8m)
   tab = open_hall()
   tab.type("Maxwell's rule", "Only fast out")
-  tab.click("Hurry")
-  tab.click("Candle")
-  point_at(tab, spot(17, 21))
-  tab.pointer_down()
-  let_pass(tab, 5s)
-  tab.pointer_up()
+  melt_swan(tab, :icehouse)
   expect tab.is_visible("Carve another")
 
   tab.click("Erase")
@@ -192,7 +186,7 @@ test "a saved layout that's unsound is ignored, and loses no time and no other l
     tab.store(:local, "layout/icehouse", text)
     tab.reload()
     expect room_count(tab) == 3 and tab.count(css(".name")) == 5
-    expect best(tab) == ["Your best here: Day 2, 12:00"]
+    expect best_time(tab) == ["Your best here: Day 2, 12:00"]
     tab.type("Scene", "The bare hall")
     expect_built_bare_hall(tab)
     tab.type("Scene", "The icehouse")
@@ -239,7 +233,7 @@ test "choosing any scene finds the stars and the room that another tab saved for
     tab.store(:local, "layout/{setting.name}", json.encode(saved), is_heard: false)
     tab.store(:local, "stars/{setting.name}", `{"stars":2}`, is_heard: false)
     tab.type("Scene", setting.title)
-    expect tab.texts(css(".scenes option")).has("{setting.title} ★★☆") and room_count(tab) == rooms
+    expect scenes(tab).has("{setting.title} ★★☆") and room_count(tab) == rooms
   }
 }
 
@@ -263,12 +257,7 @@ test "a tab that changes nothing saves no layout, whatever else it does" {
     press(tab, at)
   }
 
-  tab.click("Hurry")
-  tab.click("Candle")
-  point_at(tab, spot(17, 21))
-  tab.pointer_down()
-  let_pass(tab, 5s)
-  tab.pointer_up()
+  melt_swan(tab, :icehouse)
   tab.click("Carve another")
   expect room_count(tab) == 3
 
@@ -319,7 +308,7 @@ test "starting over asks first, and only a yes brings back the scene's own layou
   }
 
   tab.click("Start over")
-  expect not tab.is_visible(question) and best(tab) == ["Your best here: Day 1, 07:00"]
+  expect not tab.is_visible(question) and best_time(tab) == ["Your best here: Day 1, 07:00"]
   tab.type("Scene", "The bare hall")
   expect_built_bare_hall(tab)
 }

@@ -1,6 +1,6 @@
 // Tests of the shortcuts and the help, wherever the focus is and whatever the window's size.
 import test_tabs { BrowserTab, becomes_true, css, open_tab, wait }
-import ./looking { open_hall }
+import ./page_helpers { clock, open_hall }
 
 with test_tabs
 
@@ -16,7 +16,7 @@ test "shortcuts work while a list has the focus, and leave its choice as it is" 
 
   tab.press_in("Scene", "h")
   expect tab.attribute("Hurry", "aria-pressed") == "true"
-  expect tab.value("Scene") == "icehouse" and tab.texts(css("time")) == ["Day 1, 06:30"]
+  expect tab.value("Scene") == "icehouse" and clock(tab) == "Day 1, 06:30"
 }
 
 test "each shortcut does the same at every stop of the Tab key" {

@@ -1,6 +1,6 @@
 // Tests that the hall, which takes every touch for a stroke, never keeps a player from scrolling.
 import test_tabs { BoundingBox, BrowserTab, css, open_blank_tab }
-import ./looking { melt_swan, open_touch_hall, room_count, saved_layout, slide, spot, touch }
+import ./page_helpers { melt_swan, open_touch_hall, room_count, saved_layout, slide, spot, touch }
 
 with test_tabs
 

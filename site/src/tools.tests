@@ -1,6 +1,8 @@
 // Tests of what each tool does to the hall, with a mouse.
 import test_tabs { css }
-import ./looking { drag, open_hall, press, room_count, saved_layout, spot, wall_count }
+import ./page_helpers {
+  drag, open_hall, open_paused, press, room_count, saved_layout, spot, wall_count,
+}
 import ./play/game_helpers { cell_at }
 import ./rules/demon { Name }
 
@@ -8,10 +10,7 @@ with test_tabs
 
 test "a door with one room on both of its sides faces away from the swan" {
   set_time_limit(8m)
-  tab = open_hall()
-  tab.click("Pause")
-  tab.type("Scene", "The bare hall")
-  tab.click("Wall")
+  tab = open_paused(:bare, "Wall")
   for row in [8, 34] { drag(tab, spot(17, row), spot(27, row)) }
   tab.click("Door")
   for row in [8, 34] { press(tab, spot(22, row)) }

@@ -1,9 +1,9 @@
 // Tests of Undo, as the player meets it.
 import json
 import test_tabs { BrowserTab, css, open_blank_tab, open_tab, wait }
-import ./looking {
-  clock, color_at, drag, is_brass, let_pass, melt_swan, open_hall, place_of, point_at, press,
-  room_count, run_to, saved_layout, set_shift, slide, spot, take_picture, touch,
+import ./page_helpers {
+  clock, color_at, drag, is_brass, keepers, let_pass, melt_swan, open_hall, open_paused, place_of,
+  point_at, press, room_count, run_to, saved_layout, set_shift, slide, spot, take_picture, touch,
 }
 import ./play/game_helpers { cell_at }
 import ./play/layout
@@ -13,16 +13,6 @@ import ./rules/lattice
 import ./rules/plan { Door }
 
 with test_tabs
-
-fn open_paused(setting: Scene, tool: Str) -> BrowserTab {
-  tab = open_hall()
-  tab.click("Pause")
-  tab.type("Scene", setting.title)
-  tab.click(tool)
-  tab
-}
-
-fn keepers(tab: BrowserTab) -> List<Text> { tab.texts(css(".roster b")) }
 
 fn has_own_layout(tab: BrowserTab, setting: Scene) -> Bool {
   saved_layout(tab, setting) == layout.own(setting)
@@ -348,13 +338,7 @@ test "an undo that would wall gas in changes nothing and says why, and waits for
   drag(tab, spot(7, 8), spot(9, 8))
   hollow = saved_layout(tab, :bare)
 
-  tab.click("Hurry")
-  tab.click("Candle")
-  point_at(tab, spot(22, 21))
-  tab.pointer_down()
-  tab.press("ctrl+z")
-  let_pass(tab, 5s)
-  tab.pointer_up()
+  melt_swan(tab, :bare, while_held: () => tab.press("ctrl+z"))
   tab.click("Pause")
   tab.click("Carve another")
   shown = tab.texts(css("aside, .reading"))

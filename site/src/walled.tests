@@ -1,14 +1,12 @@
 // Tests of doors that walls have been built round, as the page shows them.
 import shading { Vec2, vec2 }
 import test_tabs { BrowserTab, css }
-import ./looking {
-  color_at, drag, is_brass, is_green, is_ivory, is_steel, let_pass, open_hall, open_touch_hall,
-  press, run_to, spot, take_picture, tape_colors,
+import ./page_helpers {
+  accounts, color_at, drag, duties, is_brass, is_green, is_ivory, is_steel, keepers, let_pass,
+  open_hall, open_touch_hall, press, room_count, run_to, spot, take_picture, tape_colors,
 }
 
 with test_tabs
-
-fn duties(tab: BrowserTab) -> List<Text> { tab.texts(css(".duty")) }
 
 // A padlock is steel where bricks are brass.
 fn shows_bricks(tab: BrowserTab, door: Vec2) -> Bool {
@@ -38,7 +36,7 @@ test "a second room round the swan walls off its four doors, until the eraser op
   take_picture(tab)
   expect duties(tab)[0] == "Working" and not shows_bricks(tab, doors[0])
   run_to(tab, "Day 1, 18:00")
-  expect tab.texts(css(".account"))[..4].map(account => account.starts_with("0 squares"))
+  expect accounts(tab)[..4].map(account => account.starts_with("0 squares"))
     == [false, true, true, true]
 
   tab.click("Undo")
@@ -67,7 +65,7 @@ test "a sleeping demon's door reads Walled off too, in words that fit a phone, a
 test "the furnace wipes the tape of a door that's walled off, and a reload leaves it walled off" {
   set_time_limit(8m)
   tab = open_hall()
-  for name in tab.texts(css(".roster b")) { tab.click("Wipe {name}'s tape whenever it's full") }
+  for name in keepers(tab) { tab.click("Wipe {name}'s tape whenever it's full") }
   run_to(tab, "Day 1, 12:00")
   expect duties(tab) == List.filled(5, "Asleep")
 
@@ -76,7 +74,7 @@ test "the furnace wipes the tape of a door that's walled off, and a reload leave
   run_to(tab, "Day 1, 13:00")
   expect duties(tab)[0] == "Walled off"
   expect tab.count(css(".roster li:first-child .tape :is(.hot, .cold)")) == 0
-  expect tab.texts(css(".account"))[0].starts_with("48 squares used")
+  expect accounts(tab)[0].starts_with("48 squares used")
   expect tab.texts(css(".spent")) == ["48 work spent"]
 
   tab.reload()
@@ -98,7 +96,7 @@ test "after the gaps beside a door are mended or undone, it's drawn shut when no
     drag(tab, spot(13, 11), spot(21, 11))
   }
 
-  expect tab.count(css(".reading")) == 3 and tab.texts(css(".account, .books")) == tapes
+  expect room_count(tab) == 3 and tab.texts(css(".account, .books")) == tapes
   for name in ["Maxwell", "Landauer"] { tab.type("{name}'s hours", "Never") }
   run_to(tab, "Day 1, 18:00")
   for name in ["Maxwell", "Landauer"] { tab.type("{name}'s hours", "Always") }

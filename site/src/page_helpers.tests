@@ -1,4 +1,4 @@
-// Helpers for the page's tests, which point at the hall and look at its picture.
+// Helpers for the page's tests. Those that need no page are in play/game_helpers.tests.
 import json
 import shading { Vec2, vec2 }
 import test_tabs { BrowserTab, TestColor, css, open_blank_tab, wait }
@@ -9,7 +9,17 @@ import ./play/layout { Layout }
 import ./play/scene { Scene }
 import ./rules/lattice { Cell }
 
+// ## Opening the page, and playing
+
 pub fn open_hall() -> BrowserTab { visit_hall(open_blank_tab(), 1280, 800) }
+
+pub fn open_paused(setting: Scene, tool: Str) -> BrowserTab {
+  tab = open_hall()
+  tab.click("Pause")
+  tab.type("Scene", setting.title)
+  tab.click(tool)
+  tab
+}
 
 pub fn open_touch_hall(width: Int, height: Int) -> BrowserTab {
   tab = open_blank_tab()
@@ -27,12 +37,6 @@ fn visit_hall(tab: BrowserTab, width: Int, height: Int) -> BrowserTab {
   tab
 }
 
-pub fn take_picture(tab: BrowserTab) {
-  tab.set_gpu_drawing(true)
-  wait(100ms)
-  tab.set_gpu_drawing(false)
-}
-
 // A long wait is quicker with few frames.
 pub fn let_pass(tab: BrowserTab, time: Duration) {
   tab.set_frame_rate(4)
@@ -41,11 +45,9 @@ pub fn let_pass(tab: BrowserTab, time: Duration) {
   wait(250ms)
 }
 
-pub fn clock(tab: BrowserTab) -> Text { tab.texts(css("time")).join("") }
-
 // Hurries until the clock has this reading, and leaves it paused there.
 pub fn run_to(tab: BrowserTab, reading: Str) {
-  if tab.attribute("Pause", "aria-pressed") == "true" { tab.press("p") }
+  if is_on(tab, "Pause") { tab.press("p") }
   tab.set_frame_rate(4)
   tab.press("h")
   for _ in 0..500 {
@@ -58,18 +60,24 @@ pub fn run_to(tab: BrowserTab, reading: Str) {
   expect clock(tab) == reading
 }
 
-// Holds the candle on the swan of a game that's paused, and leaves it paused.
-pub fn melt_swan(tab: BrowserTab, setting: Scene) {
+// Holds the candle on the swan until it's gone, and leaves Pause and Hurry as they were.
+pub fn melt_swan(tab: BrowserTab, setting: Scene, while_held: fn() = do_nothing) {
+  var keys = List<Text>()
+  if is_on(tab, "Pause") { keys.push("p") }
+  if not is_on(tab, "Hurry") { keys.push("h") }
+
   tab.click("Candle")
-  tab.press("h")
-  tab.press("p")
+  for key in keys { tab.press(key) }
   point_at(tab, geometry.center_of(setting.swan))
   tab.pointer_down()
+  while_held()
   let_pass(tab, 5s)
   tab.pointer_up()
-  tab.press("p")
-  tab.press("h")
+  for key in keys { tab.press(key) }
+  expect tab.count(css(".ending")) == 1
 }
+
+pub fn do_nothing() {}
 
 pub fn set_shift(tab: BrowserTab, name: Str, from: Str, until: Str) {
   tab.type("{name}'s hours", "Daily")
@@ -77,7 +85,25 @@ pub fn set_shift(tab: BrowserTab, name: Str, from: Str, until: Str) {
   tab.type("{name} works until", until)
 }
 
+// ## Reading the page, and what it has saved
+
+fn is_on(tab: BrowserTab, button: Str) -> Bool { tab.attribute(button, "aria-pressed") == "true" }
+
+pub fn clock(tab: BrowserTab) -> Text { tab.texts(css("time")).join("") }
+
 pub fn room_count(tab: BrowserTab) -> Int { tab.count(css(".reading")) }
+
+pub fn keepers(tab: BrowserTab) -> List<Text> { tab.texts(css(".roster b")) }
+
+pub fn duties(tab: BrowserTab) -> List<Text> { tab.texts(css(".duty")) }
+
+pub fn accounts(tab: BrowserTab) -> List<Text> { tab.texts(css(".account")) }
+
+pub fn best_time(tab: BrowserTab) -> List<Text> { tab.texts(css(".best-time")) }
+
+pub fn scenes(tab: BrowserTab) -> List<Text> { tab.texts(css(".scenes option")) }
+
+pub fn verdict(tab: BrowserTab) -> List<Text> { tab.texts(css(".verdict :is(p, small)")) }
 
 pub fn saved_layout(tab: BrowserTab, setting: Scene) -> Layout? {
   json.try_decode<Layout>(try tab.stored(:local, "layout/{setting.name}"))
@@ -88,6 +114,8 @@ pub fn wall_count(tab: BrowserTab, setting: Scene) -> Int {
   floor = (saved_layout(tab, setting) else layout.own(setting)).plan
   lattice.cells_where(cell => floor.at(cell) == :wall).size
 }
+
+// ## Pointing at the hall
 
 pub fn spot(column: Int, row: Int) -> Vec2 { geometry.center_of(cell_at(column, row)) }
 
@@ -127,6 +155,14 @@ pub fn touch(tab: BrowserTab, at: Vec2, finger: Int) {
 pub fn slide(tab: BrowserTab, to: Vec2, finger: Int) {
   (x, y) = pixels_to(tab, to)
   tab.finger_move(css("canvas"), x, y, finger: finger)
+}
+
+// ## Looking at the picture
+
+pub fn take_picture(tab: BrowserTab) {
+  tab.set_gpu_drawing(true)
+  wait(100ms)
+  tab.set_gpu_drawing(false)
 }
 
 pub fn color_at(tab: BrowserTab, at: Vec2) -> TestColor {
