@@ -117,7 +117,7 @@ test "a game that earns one star leaves the three that another tab has saved, ev
   expect verdict(tab).is_empty()
 }
 
-test "each scene shows its own stars, and an old best time earns none" {
+test "each scene shows its own stars, and a best time alone earns none" {
   tab = open_tab("/")
   tab.store(:local, "records", `{"ticks":{"icehouse":4025}}`)
   tab.reload()

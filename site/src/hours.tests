@@ -133,7 +133,7 @@ test "hours outlast a reload, and make starting over ask" {
   expect tab.value("Maxwell's hours") == "always" and tab.count(css(".bolted")) == 0
 }
 
-test "a layout and a best time from before there were hours open whole, with Always" {
+test "a layout that was saved without hours opens whole, with Always, and so does its best time" {
   set_time_limit(8m)
   var saved = layout.own(:icehouse)
   for cell in lattice.ring(cell_at(8, 36), 3) { saved.plan.set(cell, :wall) }

@@ -1,10 +1,13 @@
 // Tests of what the browser keeps: the best times, and what the player has built.
 import json
+import shading { vec2 }
 import test_tabs { BrowserTab, css, open_tab, role, wait }
+import ./page/wording
 import ./page_helpers {
-  best_time, clock, color_at, drag, is_brass, keepers, melt_swan, open_hall, place_of, point_at,
-  press, room_count, run_to, saved_layout, scenes, spot, take_picture,
+  best_time, clock, color_at, drag, is_brass, is_ice, keepers, let_pass, melt_swan, open_hall,
+  place_of, point_at, press, room_count, run_to, saved_layout, scenes, spot, take_picture,
 }
+import ./play/game { Game }
 import ./play/game_helpers { cell_at }
 import ./play/layout
 import ./play/scene { Scene }
@@ -13,6 +16,8 @@ import ./rules/lattice { Cell }
 import ./rules/plan { Door, Tile }
 
 with test_tabs
+
+// ## Best times
 
 test "a standing swan sets a best time, which a shorter game leaves as it was" {
   set_time_limit(8m)
@@ -61,6 +66,70 @@ test "two tabs that play at once each keep their scene's best, and mend a save t
   // The second tab would write this if it hadn't yet heard of the first's latest time.
   first.store(:local, "records", `{"ticks":{"icehouse":25,"bare":50}}`)
   expect first.stored(:local, "records") == `{"ticks":{"icehouse":50,"bare":50}}`
+}
+
+test "a swan in the bare hall melts to a puddle, and its best time outlasts a reload" {
+  set_time_limit(8m)
+  tab = open_hall()
+  tab.type("Scene", "The bare hall")
+  expect tab.is_visible("Draw a room round the swan, and then put doors in its wall.")
+  expect tab.count(css(".best-time, .ending")) == 0
+
+  var twin = Game.new(:bare, 2)
+  while not twin.is_over() { twin.tick() }
+  tab.click("Hurry")
+  let_pass(tab, 100ms * (twin.lasted / 4 + 20))
+  tab.click("Pause")
+  take_picture(tab)
+  puddle = color_at(tab, spot(22, 21) + vec2(-1.6, 1.7))
+  expect not is_ice(puddle) and puddle.b > 90
+  expect tab.is_visible("The swan lasted until {wording.time(twin.lasted)}.")
+  expect tab.texts(css("dd"))[..2] == ["0%", "gone"]
+  expect tab.is_visible("It missed the banquet, and earns no star.")
+  expect tab.count(css(".banquet .lost")) == 3 and tab.count(css(".verdict")) == 0
+
+  tab.click("Carve another")
+  take_picture(tab)
+  expect is_ice(color_at(tab, spot(22, 21) + vec2(-1.6, 1.7))) and tab.count(css(".ending")) == 0
+
+  tab.reload()
+  expect tab.is_visible("Your best here: {wording.time(twin.lasted)}")
+  expect tab.stored(:local, "records") == "\{\"ticks\":\{\"bare\":{twin.lasted}}}"
+  tab.type("Scene", "The icehouse")
+  expect tab.count(css(".best-time")) == 0
+}
+
+fn time_of_ending(tab: BrowserTab) -> Text {
+  words = tab.texts(css(".ending p")).join("")
+  (words.strip_prefix("The swan lasted until ") else panic("the swan hasn't gone")).replace(".", "")
+}
+
+test "a worse time leaves the best as it was, and a better one replaces only its own scene's" {
+  set_time_limit(8m)
+  tab = open_hall()
+
+  // These come as another tab's would.
+  tab.store(:local, "records", `{"ticks":{"icehouse":1500,"bare":25}}`)
+  melt_swan(tab, :icehouse)
+  expect time_of_ending(tab).starts_with("Day 1, 09:")
+  expect best_time(tab) == ["Your best here: Day 2, 12:00"]
+
+  tab.type("Scene", "The bare hall")
+  expect best_time(tab) == ["Your best here: Day 1, 06:30"]
+  melt_swan(tab, :bare)
+  ended = time_of_ending(tab)
+  expect ended.starts_with("Day 1, 09:")
+  expect best_time(tab) == ["Your best here: {ended}"]
+
+  tab.reload()
+  tab.type("Scene", "The icehouse")
+  expect best_time(tab) == ["Your best here: Day 2, 12:00"]
+}
+
+test "a saved time is shown, however large it is" {
+  tab = open_tab("/")
+  tab.store(:local, "records", `{"ticks":{"icehouse":9223372036854775807}}`)
+  expect best_time(tab) == ["Your best here: Day 7686143364045647, 18:00"]
 }
 
 // ## Layouts
@@ -280,6 +349,16 @@ test "if the browser can't save, the player is told, and the layout lasts while 
 // ## Starting over
 
 const question = "Start this scene over?"
+
+test "starting over brings back the scene's own walls" {
+  set_time_limit(8m)
+  tab = open_hall()
+  press(tab, spot(31, 35))
+  expect room_count(tab) == 4
+  tab.click("Start over")
+  tab.click("Yes, start over")
+  expect room_count(tab) == 3
+}
 
 test "starting over asks first, and only a yes brings back the scene's own layout" {
   set_time_limit(8m)

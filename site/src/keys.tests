@@ -4,6 +4,48 @@ import ./page_helpers { clock, open_hall }
 
 with test_tabs
 
+test "keys choose a tool, pause the clock and open the help" {
+  tab = open_tab("/")
+  tab.press("3")
+  tab.press("p")
+  expect tab.texts(css("[aria-label=Tools] [aria-pressed=true]")) == ["Door"]
+  expect tab.attribute("Pause", "aria-pressed") == "true"
+
+  tab.press("?")
+  expect tab.has_text(css("dialog"), "uses one of its 48 squares")
+  for words in [
+    "Day 3, 20:00",
+    "70% of it is left, or 60%",
+    "7,500 work",
+    "is bolted",
+    "heat out",
+  ] {
+    expect tab.has_text(css("dialog"), words)
+  }
+
+  tab.click("Back to the hall")
+  expect tab.count(css("dialog")) == 0
+}
+
+test "holding P pauses the clock, and leaves it paused" {
+  tab = open_tab("/")
+  tab.key_down("p")
+  tab.key_repeat("p")
+  tab.key_up("p")
+  expect tab.attribute("Pause", "aria-pressed") == "true"
+}
+
+test "a key that's held does just what a tap of it does" {
+  key = each("abcdefghijklmnopqrstuvwxyz0123456789".chars.map(letter => "{letter}"))
+  (tapped, held) = (open_tab("/"), open_tab("/"))
+  tapped.press(key)
+  held.key_down(key)
+  for _ in 0..2 {
+    held.key_repeat(key)
+    expect held.screen() == tapped.screen()
+  }
+}
+
 test "shortcuts work while a list has the focus, and leave its choice as it is" {
   set_time_limit(8m)
   tab = open_hall()

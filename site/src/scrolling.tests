@@ -1,6 +1,9 @@
-// Tests that the hall, which takes every touch for a stroke, never keeps a player from scrolling.
-import test_tabs { BoundingBox, BrowserTab, css, open_blank_tab }
-import ./page_helpers { melt_swan, open_touch_hall, room_count, saved_layout, slide, spot, touch }
+// Tests of how the page fits a phone or any other window, and scrolls. The hall takes every touch
+// for a stroke, and must never keep a player from scrolling.
+import test_tabs { BoundingBox, BrowserTab, becomes_true, css, open_blank_tab, open_tab }
+import ./page_helpers {
+  keepers, melt_swan, open_touch_hall, room_count, saved_layout, slide, spot, touch,
+}
 
 with test_tabs
 
@@ -96,4 +99,46 @@ test "in any window the hall fits, and however it's scrolled it leaves a strip t
       expect (screen.height - box.height) / 2.0 >= strip
     }
   }
+}
+
+test "the page fits a phone" {
+  tab = open_tab("/")
+  tab.resize(390, 800)
+  expect not tab.overflows_horizontally(css("html"))
+  expect tab.bounding_box(css("canvas")).width > 360.0
+}
+
+test "nothing scrolls sideways on a phone, with eight demons on daily hours and three stars" {
+  tab = open_blank_tab()
+  tab.add_touch_screen()
+  tab.resize(390, 800)
+  tab.store(:local, "stars/nested", `{"stars":3}`)
+  tab.visit("/")
+  tab.type("Scene", "Maxwell's box")
+  for name in keepers(tab) { tab.type("{name}'s hours", "Daily") }
+  for part in ["html", "aside", ".table", ".banquet", ".roster ul", ".timetable"] {
+    expect not tab.overflows_horizontally(css(part))
+  }
+
+  // Each list is large enough for a finger, and takes its tap.
+  expect tab.bounding_boxes(css(".timetable select")).all(box => min(box.width, box.height) >= 24.0)
+  tab.tap("Kelvin works until")
+  expect tab.is_focused("Kelvin works until")
+}
+
+test "the energy, the banquet and the furnace stay in sight, however eight demons are scrolled" {
+  tab = open_tab("/")
+  tab.resize(1280, 800)
+  tab.type("Scene", "Maxwell's box")
+  tab.type("Kelvin's hours", "Daily")
+  fixed = css(".banquet, [aria-label='The furnace'], .books")
+  for (distance, name) in [(-2000.0, "Maxwell"), (2000.0, "Kelvin")] {
+    tab.scroll_by(css(".roster ul"), 0, distance)
+    list = tab.bounding_box(css(".roster ul"))
+    expect becomes_true(2s, () => tab.bounding_box("{name}'s rule").overlaps(list))
+    expect tab.bounding_boxes(fixed)
+      .all(box => box.y >= 0.0 and box.y + box.height <= 800.0 and not box.overlaps(list))
+  }
+
+  expect tab.count(fixed) == 3 and not tab.overflows_horizontally(css(".roster ul, .timetable"))
 }

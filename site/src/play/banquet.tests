@@ -24,7 +24,7 @@ test "each star needs just what the terms say" {
 
 fn reading(ticks: Int) -> (Int, Text) { (sky.day_at(ticks), sky.clock_at(ticks)) }
 
-test "the untouched icehouse earns one star at Day 3, 20:00, and its swan lasts as it always did" {
+test "the untouched icehouse earns one star at Day 3, 20:00, which a later wipe leaves as it is" {
   set_time_limit(2m)
   var played = Game.new(:icehouse, 1)
   run(edit played, due - 1)

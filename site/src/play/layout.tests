@@ -109,7 +109,7 @@ test "text with a cell or a demon too few, or a word that isn't known, can't be 
   expect json.try_decode<Layout>(text.replace(part, damaged)) is none
 }
 
-test "a layout that was saved before there were hours loads whole, with Always" {
+test "a layout that was saved without hours loads whole, with Always" {
   text = json.encode(marked()).replace(`,"hours":"always"`, "")
   expect not text.contains("hours") and text.ends_with(`{"rule":"pump","wipes_when_full":true}]}`)
   loaded = json.decode<Layout>(text)
