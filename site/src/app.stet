@@ -8,6 +8,7 @@ import ./page/goal
 import ./page/hand
 import ./page/help
 import ./page/kept
+import ./page/keys
 import ./page/roster
 import ./page/session
 import ./page/stage
@@ -32,7 +33,8 @@ claim before session.start_over() {
 claim before hand.press(holder, _) { holder == :keyboard or clicks.is_second returned false }
 
 view Page() {
-  <main class="dark" on.keydown={help.press(event)} on.pointerup={clicks.note(event)}>
+  // Events bubble up to here from the whole page, for its shortcuts and its rule on double clicks.
+  <main class="dark" on.keydown={keys.press(event)} on.pointerup={clicks.note_release(event)}>
     <div class="table">
       <div class="bench">
         <div class="toolbar"><toolbar.Tools/><toolbar.Undo/><toolbar.Scenes/><toolbar.Clock/></div>

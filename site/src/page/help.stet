@@ -1,51 +1,18 @@
-// The keyboard's shortcuts, and a dialog that explains the game.
+// A dialog that explains the game.
 import icons { Icon }
 import widgets/dialog
-import widgets/shortcuts { Command }
 import ../play/banquet
 import ../play/history { most_changes }
 import ../rules/demon { tape_length }
-import ./hand { Tool }
-import ./session
+import ./keys
 import ./wording
 
-type Action = choose(Tool) | undo | pause | hurry | explain
-
-var listener = shortcuts.Listener()
 var is_open = false
 
-live commands = Tool.all.map(tool => Command {
-  id: Action.choose(tool),
-  label: tool.title,
-  keys: "{Int(tool) + 1}",
-})
-  + [
-    Command { id: Action.undo, label: "Undo", keys: "mod+z" },
-    Command { id: Action.pause, label: "Pause", keys: "p" },
-    Command { id: Action.hurry, label: "Hurry", keys: "h" },
-    Command { id: Action.explain, label: "How it works", keys: "?" },
-  ]
-
-pub fn press(event: KeyEvent) {
-  // The listener would leave a select its letters, as a text field's. This page has no real one.
-  pressed = @listener.press(KeyEvent { ..event, in_text_field: false }, @commands) else return
-  if event.repeat { return }
-  match pressed {
-    :choose(tool) => hand.choose(tool)
-    :undo => hand.undo()
-    :pause => session.toggle_pause()
-    :hurry => session.toggle_hurry()
-    :explain => @is_open = true
-  }
-}
+pub fn open() { @is_open = true }
 
 pub view Help() {
-  <button
-    class="ghost icon"
-    aria-label="How it works"
-    data-tip="How it works"
-    on.click={@is_open = true}
-  >
+  <button class="ghost icon" aria-label="How it works" data-tip="How it works" on.click={open()}>
     <Icon name={icons.circle_question_mark}/>
   </button>
   if @is_open {
@@ -57,7 +24,7 @@ pub view Help() {
         "To play without a pointer, tab to the hall. The arrow keys move the tool, and it's "
         "pressed for as long as you hold Space."
       </p>
-      <shortcuts.Sheet commands={@commands}/>
+      <keys.Sheet/>
       <footer>
         <button class="primary" on.click={@is_open = false}>"Back to the hall"</button>
       </footer>

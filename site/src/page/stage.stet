@@ -61,8 +61,7 @@ fn press(event: PointerEvent) {
 }
 
 fn release(event: PointerEvent) {
-  // The page mustn't take this for a double click's first half, or a quick second stroke is lost.
-  event.stop_propagation()
+  clicks.overlook_release(event)
   hand.release(:pointer(event.id), place_of(event))
 }
 
