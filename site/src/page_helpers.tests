@@ -170,7 +170,7 @@ pub fn color_at(tab: BrowserTab, at: Vec2) -> TestColor {
   tab.color_at(css("canvas"), x, y)
 }
 
-// The darkest of three tiles in a row, since a particle may be over any one of them.
+// The darkest of three cells in a row, since a particle may be over any one of them.
 pub fn floor_color(tab: BrowserTab, column: Int, row: Int) -> TestColor {
   samples = [-1, 0, 1].map(shift => color_at(tab, spot(column + shift, row)))
   samples.min_by(color => color.r + color.g + color.b) else panic("there are three")

@@ -1,4 +1,4 @@
-// The floor, whose tiles glow with the temperature of the gas over them.
+// The floor, whose flagstones glow with the temperature of the gas over them.
 import gpu
 import graphics { Fragment, RenderPass }
 import shading { Quad, Rgb, Rgba, Vec2, random, rgb, smoothstep }
@@ -10,24 +10,24 @@ import ./shapes
 
 const slate = rgb(0.022, 0.02, 0.03)
 
-data Tile { center: Vec2, color: Rgb }
+data Flagstone { center: Vec2, color: Rgb }
 
 pub fn draw(edit pass: RenderPass, plan: Plan, measured: Survey, pixel_size: F32) {
-  tiles = List.filled_by(cell_count, cell => {
+  flagstones = List.filled_by(cell_count, cell => {
     color = match plan.at(cell) {
       :floor | :wall | :door(_) => glow_of(measured.air[cell])
       :frame | :window | :plinth | :furnace => slate
     }
 
-    // No two tiles are glazed quite alike.
-    Tile { center: geometry.center_of(cell), color: color * (0.88 + 0.24 * random(cell)) }
+    // No two flagstones are quite the same shade.
+    Flagstone { center: geometry.center_of(cell), color: color * (0.88 + 0.24 * random(cell)) }
   })
 
   pass.draw_quads(
-    gpu.Buffer.of(tiles),
+    gpu.Buffer.of(flagstones),
     :alpha,
-    tile => Quad.square(tile.center, 0.6),
-    (pixel, tile) => tile.color_at(pixel, pixel_size),
+    stone => Quad.square(stone.center, 0.6),
+    (pixel, stone) => stone.color_at(pixel, pixel_size),
   )
 }
 
@@ -42,7 +42,7 @@ fn glow_of(air: Air) -> Rgb {
   slate.mix(color, smoothstep(0, 0.7, air.total))
 }
 
-fn Tile.color_at(self, pixel: Fragment, pixel_size: F32) -> Rgba {
+fn Flagstone.color_at(self, pixel: Fragment, pixel_size: F32) -> Rgba {
   distance = shapes.to_hexagon(pixel.position_2d() - @center, 0.48)
   (@color * (0.72 + 0.28 * smoothstep(0, -0.3, distance))).with_alpha(
     shapes.coverage(distance, pixel_size)

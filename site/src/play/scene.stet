@@ -22,12 +22,12 @@ pub table Scene | title: Str       | swan: Cell | furnace: Cell | work_per_tick:
 pub Scene is Json
 
 // A hexagon of wall, and how warm the gas in it is at first.
-data Room { center: Cell, radius: Int, degrees: Degrees }
+data Enclosure { center: Cell, radius: Int, degrees: Degrees }
 
 // `degrees` is for the gas that's in none of the rooms. Each door comes with its way out.
 data Design {
   degrees: Degrees,
-  rooms: List<Room> = [],
+  rooms: List<Enclosure> = [],
   walls: List<Cell> = [],
   doors: List<(Cell, Heading)> = [],
   first_window_column: Int = 0,
@@ -49,8 +49,8 @@ fn icehouse(swan: Cell) -> Design {
   Design {
     degrees: 20,
     rooms: [
-      Room { center: swan, radius: 10, degrees: -14 },
-      Room { center: at(40, 11), radius: 6, degrees: 62 },
+      Enclosure { center: swan, radius: 10, degrees: -14 },
+      Enclosure { center: at(40, 11), radius: 6, degrees: 62 },
     ],
     doors: [
       (at(17, 11), :north_east),
@@ -78,8 +78,8 @@ fn nested(swan: Cell) -> Design {
   Design {
     degrees: 20,
     rooms: [
-      Room { center: swan, radius: 8, degrees: -18 },
-      Room { center: swan, radius: 15, degrees: 0 },
+      Enclosure { center: swan, radius: 8, degrees: -18 },
+      Enclosure { center: swan, radius: 15, degrees: 0 },
     ],
     doors: [
       (at(21, 13), :north_east),
