@@ -20,11 +20,16 @@ main { display: grid; grid-template-columns: minmax(0, 1fr) 22rem; height: 100dv
 .work { color: var(--work); }
 .keeper { color: var(--keeper); }
 
-/* The hall and its toolbar */
+/* The play area, which is everything but the readings at the side */
 
-.table { display: flex; flex-direction: column; gap: 0.5rem; min-height: 0; padding: 0.75rem; }
-.bench { display: contents; }
-.toolbar, .banquet { order: -1; }
+/* In a large window its four parts are these rows. A small one lays them out anew, further down. */
+.play-area { display: grid; grid-template: "toolbar" "banquet" "stage" minmax(0, 1fr) "hint" / minmax(0, 1fr); gap: 0.5rem; min-height: 0; padding: 0.75rem; }
+.toolbar-and-stage { display: contents; }
+.toolbar { grid-area: toolbar; }
+.banquet { grid-area: banquet; }
+.stage { grid-area: stage; }
+.hint { grid-area: hint; }
+
 .toolbar, .clock { display: flex; flex-wrap: wrap; align-items: center; gap: 0.5rem 0.75rem; }
 .toolbar > button, .toolbar > .segmented button { padding-inline: 0.45rem; }
 .scenes { display: flex; gap: 0.25rem; }
@@ -32,8 +37,8 @@ main { display: grid; grid-template-columns: minmax(0, 1fr) 22rem; height: 100dv
 .clock time { font: 1.15rem var(--font-heading); font-variant-numeric: lining-nums tabular-nums; }
 .segmented [aria-pressed="true"] { color: var(--work); }
 
-/* The canvas has the shape of the view in geometry.stet, and is as large as fits. */
-.stage { flex: 1; display: grid; place-items: center; min-height: 0; container-type: size; }
+/* The stage is the space for the hall, which has the shape of the view in geometry.stet, and is as large as fits. */
+.stage { display: grid; place-items: center; min-height: 0; container-type: size; }
 .hall { position: relative; width: min(100cqw, 100cqh * 54 / 38); aspect-ratio: 54 / 38; container-type: inline-size; }
 canvas { position: absolute; width: 100%; height: 100%; border-radius: 0.5rem; cursor: crosshair; touch-action: none; }
 
@@ -128,21 +133,23 @@ aside p, dt { color: var(--muted-foreground); }
 .help p { margin: 0 0 0.75rem; color: var(--foreground); }
 .help .shortcuts { display: grid; grid-template-columns: repeat(auto-fit, minmax(min(12rem, 40%), 1fr)); column-gap: 2rem; }
 
-/* In a small window the toolbar and the whole hall come first, and the banquet is a scroll away.
-   A finger on the hall can't scroll, so the hall leaves a strip above or below it. */
+/* In a small window the toolbar and the whole hall come first, and the banquet is a scroll away. */
 @media (max-height: 36rem), (orientation: portrait), (max-width: 50rem) {
-  .bench { flex: none; display: flex; flex-direction: column; gap: inherit; max-height: calc(100svh - 1rem); }
-  .stage { flex: 0 1 auto; width: 100%; aspect-ratio: 54 / 38; max-height: calc(100svh - 8.5rem); }
-  .banquet { order: 0; }
+  .play-area { display: flex; flex-direction: column; }
+  .toolbar-and-stage { flex: none; display: flex; flex-direction: column; gap: inherit; max-height: calc(100svh - 1rem); }
+
+  /* A finger on the hall can't scroll, so a strip of 44 pixels, or 2.75rem, has to be left above or below it.
+     At worst the hall is in the middle of the window, so it leaves room for two strips, with some to spare. */
+  .stage { --strip: 2.75rem; --spare: 3rem; width: 100%; aspect-ratio: 54 / 38; max-height: calc(100svh - 2 * var(--strip) - var(--spare)); }
 }
 
 @media (max-height: 36rem) {
-  .table { overflow-y: auto; }
+  .play-area { overflow-y: auto; }
 }
 
 @media (orientation: portrait), (max-width: 50rem) {
   main { display: block; height: auto; }
-  .table { padding: 0.5rem; }
+  .play-area { padding: 0.5rem; }
   .toolbar, .clock { column-gap: 0.35rem; }
   .toolbar > .segmented { width: 100%; }
   .toolbar > .segmented button { flex: 1; padding-inline: 0.25rem; }

@@ -35,8 +35,8 @@ claim before hand.press(holder, _) { holder == :keyboard or clicks.is_second ret
 view Page() {
   // Events bubble up to here from the whole page, for its shortcuts and its rule on double clicks.
   <main class="dark" on.keydown={keys.press(event)} on.pointerup={clicks.note_release(event)}>
-    <div class="table">
-      <div class="bench">
+    <div class="play-area">
+      <div class="toolbar-and-stage">
         <div class="toolbar"><toolbar.Tools/><toolbar.Undo/><toolbar.Scenes/><toolbar.Clock/></div>
         <stage.Stage/>
       </div>

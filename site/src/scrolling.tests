@@ -48,7 +48,7 @@ test "on a touch screen the whole hall shows, and swipes reach the last demon an
     tab.resize(width, height)
     screen = Screen { width: F64(width), height: F64(height) }
     expect screen.shows(tab.bounding_box(hall))
-    expect not tab.overflows_horizontally(css("html, .table, aside"))
+    expect not tab.overflows_horizontally(css("html, .play-area, aside"))
 
     for target in ["Wipe Brillouin's tape", "Undo", "Room"] {
       for _ in 0..20 {
@@ -75,7 +75,7 @@ test "the swan's ending fits the smallest window, where it's wider than the hall
   tab.press("p")
   melt_swan(tab, :icehouse)
   expect Screen { width: 320, height: 320 }.shows(tab.bounding_box(css(".ending")))
-  expect not tab.overflows_horizontally(css("html, .table, .ending"))
+  expect not tab.overflows_horizontally(css("html, .play-area, .ending"))
 }
 
 // These lie on both sides of each size at which the style sheet changes the page's layout.
@@ -93,7 +93,7 @@ test "in any window the hall fits, and however it's scrolled it leaves a strip t
     for height in sides {
       tab.resize(width, height)
       (screen, box) = (Screen { width: F64(width), height: F64(height) }, tab.bounding_box(hall))
-      expect screen.shows(box) and not tab.overflows_horizontally(css("html, .table, aside"))
+      expect screen.shows(box) and not tab.overflows_horizontally(css("html, .play-area, aside"))
 
       // At worst the hall is in the middle, with half of the spare height on each side.
       expect (screen.height - box.height) / 2.0 >= strip
@@ -116,7 +116,7 @@ test "nothing scrolls sideways on a phone, with eight demons on daily hours and 
   tab.visit("/")
   tab.type("Scene", "Maxwell's box")
   for name in keepers(tab) { tab.type("{name}'s hours", "Daily") }
-  for part in ["html", "aside", ".table", ".banquet", ".roster ul", ".timetable"] {
+  for part in ["html", "aside", ".play-area", ".banquet", ".roster ul", ".timetable"] {
     expect not tab.overflows_horizontally(css(part))
   }
 

@@ -163,7 +163,7 @@ test "on a phone, Undo is under the tools and takes a tap, and nothing scrolls s
   tab.store(:local, "stars/icehouse", `{"stars":3}`)
   tab.visit("/")
   tab.type("Maxwell's hours", "Never")
-  expect not tab.overflows_horizontally(css("html, .table, .toolbar"))
+  expect not tab.overflows_horizontally(css("html, .play-area, .toolbar"))
   (tools, button) = (tab.bounding_box(css("[aria-label=Tools]")), tab.bounding_box("Undo"))
   expect 0.0 < button.y - (tools.y + tools.height) < 16.0
   expect tab.bounding_box("Start over").x > button.x + button.width + 100.0
