@@ -5,8 +5,8 @@
 // The keys are written out in full, so that `stet check` can tell if one of them is ever lost.
 import storage
 import ../play/banquet { Stars, Verdict }
-import ../play/layout { Layout }
 import ../play/bests { BestStars, BestTimes }
+import ../play/layout { Layout }
 import ../play/scene { Scene }
 
 live chosen = storage.slot("scene", Scene.icehouse)
@@ -30,7 +30,16 @@ pub fn save_scene(setting: Scene) { @chosen.set(setting) }
 
 pub fn layout_of(setting: Scene) -> Layout { look_up(setting, (built, _) => built) }
 
-pub fn save_layout(setting: Scene, built: Layout) { send(setting, :save(built)) }
+// This names its slots itself. If they were passed on, as `send` passes them, the prover would have
+// to allow for handlers that they don't have, and couldn't prove the claims about Undo.
+pub fn save_layout(setting: Scene, built: Layout) {
+  match setting {
+    :icehouse => @icehouse_layout.set(built)
+    :divided => @divided_layout.set(built)
+    :nested => @nested_layout.set(built)
+    :bare => @bare_layout.set(built)
+  }
+}
 
 pub fn stars_of(setting: Scene) -> Stars { look_up(setting, (_, best) => best.stars) }
 
@@ -47,8 +56,7 @@ pub fn catch_up() {
 }
 
 // ## Finding a scene's slots
-// Stet lets no slot be returned, or put in a list. So one match finds them to read, and one to
-// write.
+// Stet lets no slot be returned, or put in a list. So these two find them for the functions above.
 
 fn look_up<R: Owned>(setting: Scene, pick: fn(Layout, BestStars) -> R) -> R {
   match setting {
@@ -59,7 +67,7 @@ fn look_up<R: Owned>(setting: Scene, pick: fn(Layout, BestStars) -> R) -> R {
   }
 }
 
-type Request = save(read Layout) | enter(Verdict) | read_again
+type Request = enter(Verdict) | read_again
 
 fn send(setting: Scene, request: Request) {
   match setting {
@@ -76,7 +84,6 @@ fn carry_out(
   stars_slot: storage.slot<BestStars>,
 ) {
   match request {
-    :save(built) => layout_slot.set(built)
     :enter(verdict) => stars_slot.change(it => it.enter(verdict))
     :read_again => {
       layout_slot.read_again()
