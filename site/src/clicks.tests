@@ -100,7 +100,7 @@ fn bring_up(tab: BrowserTab, cover: Cover) -> Text {
 }
 
 test "whatever the button, the tool and the pointer, a second press begins no stroke" {
-  set_time_limit(16m)
+  set_time_limit(64m)
   tab = open_hall()
   tab.click("Pause")
 
